@@ -1,0 +1,12 @@
+# Notes
+
+## Open questions
+- **Can an open set run out of unlisted items?** The package can't tell how many values an item type has, so it assumes that there's always another. Over a small type, such as Bool, an open set never gives a wrong yes or no. But it may say "unknown", or accept a size, where counting the type's values would have decided. Listing every value in a closed set avoids that.
+- **Can two operands depend on each other?** They're taken to be independent, so `a.difference(a)` isn't known to be empty. `merge` is the way to say that two descriptions are of one set.
+
+## Rules that must always hold
+1. Every set that the operands could really produce is allowed by their union, intersection or difference.
+2. A doubtful member becomes certain or excluded as soon as the size limits force it, and never before.
+3. Merging neither loses knowledge nor invents it: the result allows just the sets that both descriptions allow.
+4. A contradiction is reported exactly when no set fits, and a fact that's refused changes nothing.
+5. A yes or a no is never wrong, and "unknown" means that it could still go either way.
