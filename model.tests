@@ -1,10 +1,96 @@
 // A slow, obvious model, which answers a question by trying every set that fits a description.
+// Items are small numbers, and a *world* is a set of them with one bit for each.
 
 import ./answer { Answer }
+import ./partset { Limits, PartialSet }
+
+// Descriptions only list the first four items, and the others stand in for the endless supply of
+// unlisted ones.
+pub const listed_count = 4
+pub const item_count = 9
+
+pub type Item = Int where 0 <= it < listed_count
+pub type Limit = Int where 0 <= it <= listed_count
+pub type Mention = unlisted | certain | possible | excluded
+
+pub data Description {
+  mentions: [Mention; listed_count],
+  at_least: Limit,
+  at_most: Limit?,
+  is_open: Bool,
+}
+
+pub fn is_in(item: Int, world: Int) -> Bool { (world >> item) & 1 == 1 }
+pub fn size_of(world: Int) -> Int { world.count_ones() }
+pub fn numbers_below(end: Int) -> List<Int> { List.filled_by(end, n => n) }
+
+pub fn members_of(world: Int) -> Set<Int> {
+  Set.of(numbers_below(item_count).filter(item => is_in(item, world)))
+}
+
+fn Description.fits(self, world: Int) -> Bool {
+  if size_of(world) < @at_least { return false }
+  if @at_most is some(most) and size_of(world) > most { return false }
+  for item in 0..item_count {
+    is_fine = match @mentions.get(item) else :unlisted {
+      :certain => is_in(item, world)
+      :possible => true
+      :excluded => not is_in(item, world)
+      :unlisted => @is_open or not is_in(item, world)
+    }
+
+    if not is_fine { return false }
+  }
+
+  true
+}
+
+pub fn Description.worlds(self) -> List<Int> {
+  numbers_below(1 << item_count).filter(world => @fits(world))
+}
+
+fn Description.items(self, mention: Mention) -> List<Int> {
+  numbers_below(listed_count).filter(item => @mentions[item] == mention)
+}
+
+// The real package's version of this description, or none if it reports a contradiction.
+pub fn Description.build(self) -> PartialSet<Int>? {
+  PartialSet<Int>.new(
+    @items(:certain),
+    @items(:possible),
+    @items(:excluded),
+    @at_least,
+    @at_most.map(most => Size(most)),
+    @is_open,
+  ) catch _ {
+    return none
+  }
+}
 
 // The honest answer to a question, given how it comes out in each case that's possible.
 pub fn verdict(outcomes: [Bool]) -> Answer {
   require not outcomes.is_empty()
 
   if not outcomes.has(false) { :yes } else if not outcomes.has(true) { :no } else { :unknown }
+}
+
+// Expects the set to know all that these worlds agree on, about items and size, and no more.
+pub fn expect_summary(set: PartialSet<Int>, worlds: [Int]) {
+  for item in 0..item_count {
+    expect set.has(item) == verdict(worlds.map(world => is_in(item, world)))
+  }
+
+  // No limit is large enough for all of the unlisted items, so only an unlimited set has them all.
+  is_unlimited = worlds.any(world => size_of(world >> listed_count) == item_count - listed_count)
+  sizes = worlds.map(size_of)
+  expect sizes.min() == set.sizes().at_least
+  expect set.sizes().at_most == if is_unlimited { none } else { sizes.max() }
+}
+
+// Expects the set to allow just these worlds, or to have been refused if there are none.
+pub fn expect_exactly(built: PartialSet<Int>?, worlds: [Int]) {
+  expect (built is none) == worlds.is_empty()
+  set = built else return
+  expect_summary(set, worlds)
+  expect numbers_below(1 << item_count).filter(world => set.allows(members_of(world))) == worlds
 }

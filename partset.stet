@@ -3,6 +3,101 @@
 
 pub module
 
-import ./answer
+import ./answer as answers
+import ./limits as size_limits
+import ./roster { Roster }
 
-pub type Answer = answer.Answer
+pub type Answer = answers.Answer
+pub type Limits = size_limits.Limits
+
+// A description of one finite set. It *allows* each set that the real one could turn out to be.
+pub type PartialSet<T: Key + Copy + Owned> { roster: Roster<T>, limits: Limits }
+
+// Why no set fits what has been said.
+pub type Contradiction<T: Key + Copy + Owned> =
+  | in_and_out(T)  // This item is both certain and excluded.
+  // It needs at least the first number, and can have at most the second.
+  | no_size_fits(Size, Size)
+
+// Describes a set. If it's open, it may also have items that aren't in any of the lists. An item
+// that's certain or excluded stays so if it's in `possible` too.
+pub fn PartialSet.new(
+  certain: [T] = [],
+  possible: [T] = [],
+  excluded: [T] = [],
+  at_least: Size = 0,
+  at_most: Size? = none,
+  is_open: Bool = false,
+) -> PartialSet<T> fails Contradiction<T> {
+  var roster = Roster<T>.new(is_open)
+  for item in certain { roster.record(item, :yes) }
+  for item in possible {
+    if roster.has(item) != :yes { roster.record(item, :unknown) }
+  }
+
+  for item in excluded {
+    if roster.has(item) == :yes { fail :in_and_out(item) }
+    roster.record(item, :no)
+  }
+
+  settled(roster, Limits { at_least, at_most })
+}
+
+// A set that's fully known.
+pub fn PartialSet.exactly(items: [T]) -> PartialSet<T> {
+  var roster = Roster<T>.new(is_open: false)
+  for item in items { roster.record(item, :yes) }
+  PartialSet { limits: roster.sizes(), roster }
+}
+
+// A set of which nothing is known.
+pub fn PartialSet.unknown() -> PartialSet<T> {
+  roster = Roster<T>.new(is_open: true)
+  PartialSet { limits: roster.sizes(), roster }
+}
+
+pub fn PartialSet.has(self, item: T) -> Answer { @roster.has(item) }
+
+// These three give items in the order in which they were first listed.
+pub fn PartialSet.certain(self) -> List<T> { @roster.items_with(:yes) }
+pub fn PartialSet.possible(self) -> List<T> { @roster.items_with(:unknown) }
+pub fn PartialSet.excluded(self) -> List<T> { @roster.items_with(:no) }
+
+// Whether the set may have items that nobody has listed.
+pub fn PartialSet.is_open(self) -> Bool { @roster.is_open }
+
+// The sizes that the set could turn out to have.
+pub fn PartialSet.sizes(self) -> Limits { @limits }
+
+// Whether the set could turn out to have just these members.
+pub fn PartialSet.allows(self, members: Set<T>) -> Bool {
+  @limits.has(members.size) and @roster.allows(members)
+}
+
+fn settled<T: Key + Copy + Owned>(take roster: Roster<T>, wanted: Limits) -> PartialSet<T> {
+  var limits = common_sizes<T>(roster.sizes(), wanted)
+  settle(edit roster, edit limits)
+  PartialSet { roster, limits }
+}
+
+fn common_sizes<T: Key + Copy + Owned>(a: Limits, b: Limits) -> Limits fails Contradiction<T> {
+  common = a.intersection(b)
+  if common.at_most is some(most) and most < common.at_least {
+    fail :no_size_fits(common.at_least, most)
+  }
+
+  common
+}
+
+// Lets the roster narrow the limits, and the limits decide the doubtful items. A limit treats all
+// of those alike, so it decides either all of them or none.
+fn settle<T: Key + Copy + Owned>(edit roster: Roster<T>, edit limits: Limits) {
+  limits = limits.intersection(roster.sizes())
+  if not roster.has_doubts() { return }
+
+  if limits.at_most == roster.certain_count {
+    roster.exclude_doubtful()
+  } else if roster.sizes().at_most == limits.at_least {
+    roster.include_possible()
+  }
+}

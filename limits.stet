@@ -1,0 +1,27 @@
+// A range of sizes, which includes both of its ends. It has no upper end if at_most is none.
+pub data Limits { at_least: Size, at_most: Size? }
+
+pub Limits is Shown {
+  fn text(self) -> Text {
+    most = @at_most else return "{@at_least} or more"
+    if most == @at_least { "exactly {most}" } else { "{@at_least} to {most}" }
+  }
+}
+
+pub fn Limits.has(self, size: Int) -> Bool {
+  if @at_most is some(most) { @at_least <= size <= most } else { @at_least <= size }
+}
+
+pub fn Limits.is_empty(self) -> Bool { not @has(@at_least) }
+
+pub fn Limits.intersection(self, other: Limits) -> Limits {
+  claim every size: Int { result.has(size) == (@has(size) and other.has(size)) }
+
+  at_most = if @at_most is some(mine) and other.at_most is some(theirs) {
+    min(mine, theirs)
+  } else {
+    @at_most else other.at_most
+  }
+
+  Limits { at_least: max(@at_least, other.at_least), at_most }
+}

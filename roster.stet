@@ -1,0 +1,72 @@
+// What's known about each item on its own, without regard to limits on size.
+
+import ./answer { Answer }
+import ./limits { Limits }
+
+// Items that aren't listed may be members if the roster is open, and otherwise aren't. The counts
+// are kept so that recording one answer takes constant time.
+pub type Roster<T: Key + Copy + Owned> {
+  pub readonly listed: Map<T, Answer>,
+  pub readonly is_open: Bool,
+  pub readonly certain_count: Size,
+  pub readonly possible_count: Size,
+}
+  claim @certain_count == @listed.values().count(answer => answer == :yes)
+  claim @possible_count == @listed.values().count(answer => answer == :unknown)
+
+pub fn Roster.new(is_open: Bool) -> Roster<T> {
+  Roster { listed: Map(), is_open, certain_count: 0, possible_count: 0 }
+}
+
+pub fn Roster.has(self, item: T) -> Answer { @listed.get(item) else @has_unlisted() }
+
+// The answer for any one item that isn't listed.
+pub fn Roster.has_unlisted(self) -> Answer {
+  if @is_open { :unknown } else { :no }
+}
+
+pub fn Roster.has_doubts(self) -> Bool { @is_open or @possible_count > 0 }
+
+pub fn Roster.items_with(self, wanted: Answer) -> List<T> {
+  @listed.filter_map((item, answer) => if answer == wanted { item } else { none })
+}
+
+// The sizes from leaving every doubtful item out to letting them all in.
+pub fn Roster.sizes(self) -> Limits {
+  Limits {
+    at_least: @certain_count,
+    at_most: if @is_open { none } else { @certain_count + @possible_count },
+  }
+}
+
+pub fn Roster.allows(self, members: Set<T>) -> Bool {
+  members.all(item => @has(item) != :no)
+    and @listed.all((item, answer) => answer != :yes or members.has(item))
+}
+
+// Lists an item with this answer, in place of any that it had.
+pub fn Roster.record(edit self, item: T, answer: Answer) {
+  previous = @listed.put(item, answer)
+  @certain_count = @certain_count + Int(answer == :yes) - Int(previous == :yes)
+  @possible_count = @possible_count + Int(answer == :unknown) - Int(previous == :unknown)
+}
+
+// Makes every listed item that's in doubt certain.
+pub fn Roster.include_possible(edit self) {
+  for _, edit answer in @listed {
+    if answer == :unknown { answer = :yes }
+  }
+
+  @certain_count += @possible_count
+  @possible_count = 0
+}
+
+// Excludes every item that's in doubt, whether it's listed or not.
+pub fn Roster.exclude_doubtful(edit self) {
+  for _, edit answer in @listed {
+    if answer == :unknown { answer = :no }
+  }
+
+  @possible_count = 0
+  @is_open = false
+}
