@@ -53,6 +53,11 @@ fn Description.items(self, mention: Mention) -> List<Int> {
   numbers_below(listed_count).filter(item => @mentions[item] == mention)
 }
 
+// The world of all the items that are mentioned.
+pub fn Description.listed(self) -> Int {
+  numbers_below(listed_count).sum(item => if @mentions[item] == :unlisted { 0 } else { 1 << item })
+}
+
 // The real package's version of this description, or none if it reports a contradiction.
 pub fn Description.build(self) -> PartialSet<Int>? {
   PartialSet<Int>.new(

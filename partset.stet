@@ -74,6 +74,46 @@ pub fn PartialSet.allows(self, members: Set<T>) -> Bool {
   @limits.has(members.size) and @roster.allows(members)
 }
 
+// Pools two descriptions of the same set.
+pub fn PartialSet.merge(self, other: PartialSet<T>) -> PartialSet<T> fails Contradiction<T> {
+  disputed = @roster.denied_by(other.roster) else other.roster.denied_by(@roster)
+  if disputed is some(item) { fail :in_and_out(item) }
+
+  settled(@roster.combine(other.roster, more_definite), @limits.intersection(other.limits))
+}
+
+fn more_definite(a: Answer, b: Answer) -> Answer {
+  if a == :unknown { b } else { a }
+}
+
+// Each of the next four adds one fact, in amortized constant time. If it fails, nothing changes.
+
+pub fn PartialSet.include(edit self, item: T) fails Contradiction<T> {
+  if @has(item) == :no { fail :in_and_out(item) }
+  @roster.record(item, :yes)
+  settle(edit @roster, edit @limits)
+}
+
+pub fn PartialSet.exclude(edit self, item: T) fails Contradiction<T> {
+  if @has(item) == :yes { fail :in_and_out(item) }
+  @roster.record(item, :no)
+  settle(edit @roster, edit @limits)
+}
+
+// Adds to the limits that the set already has, so a looser one has no effect.
+pub fn PartialSet.limit_size(edit self, at_least: Size = 0, at_most: Size? = none)
+    fails Contradiction<T> {
+  @limits = common_sizes<T>(@limits, Limits { at_least, at_most })
+  settle(edit @roster, edit @limits)
+}
+
+// Says that the set has no items but those that have been listed.
+pub fn PartialSet.close(edit self) fails Contradiction<T> {
+  @limits = common_sizes<T>(@limits, @roster.sizes_if_closed())
+  @roster.close()
+  settle(edit @roster, edit @limits)
+}
+
 fn settled<T: Key + Copy + Owned>(take roster: Roster<T>, wanted: Limits) -> PartialSet<T> {
   var limits = common_sizes<T>(roster.sizes(), wanted)
   settle(edit roster, edit limits)

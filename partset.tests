@@ -1,4 +1,4 @@
-import ./model { Description, expect_exactly }
+import ./model { Description, Item, Limit, expect_exactly, is_in, size_of }
 
 type Names = PartialSet<Text>
 
@@ -43,4 +43,68 @@ test "a set may be fully known, or not known at all" {
 
 test "a description allows just the sets that fit it" (description: Description) {
   expect_exactly(description.build(), description.worlds())
+}
+
+test "merging can settle what neither description did" {
+  host = Names.new(["Ann"], ["Bo", "Cy"], at_most: 2)
+  rumor = Names.new(["Bo"], is_open: true)
+  merged = host.merge(rumor)
+  expect merged.certain() == ["Ann", "Bo"] and merged.excluded() == ["Cy"]
+}
+
+test "merging two open sets keeps every name" {
+  first = Names.new(possible: ["Ann"], excluded: ["Bo"], is_open: true)
+  merged = first.merge(Names.new(possible: ["Cy"], excluded: ["Di"], is_open: true))
+  expect merged.possible() == ["Ann", "Cy"] and merged.excluded() == ["Bo", "Di"]
+}
+
+test "incompatible descriptions are a contradiction" {
+  ann = Names.new(["Ann"], at_most: 2, is_open: true)
+  expect ann.merge(Names.exactly([])) fails :in_and_out("Ann")
+  expect Names.exactly([]).merge(ann) fails :in_and_out("Ann")
+  expect ann.merge(Names.new(["Bo", "Cy"], is_open: true)) fails :no_size_fits(3, 2)
+}
+
+test "a merge allows just the sets that fit both" (a: Description, b: Description) {
+  left = a.build() else return
+  right = b.build() else return
+  merged: PartialSet<Int>? = left.merge(right) catch _ { none }
+  right_worlds = Set.of(b.worlds())
+  expect_exactly(merged, a.worlds().filter(world => right_worlds.has(world)))
+}
+
+type Fact = include(Item) | exclude(Item) | at_least(Limit) | at_most(Limit) | close
+
+fn learn(edit set: PartialSet<Int>, fact: Fact) {
+  match fact {
+    :include(item) => set.include(item)
+    :exclude(item) => set.exclude(item)
+    :at_least(size) => set.limit_size(at_least: size)
+    :at_most(size) => set.limit_size(at_most: size)
+    :close => set.close()
+  }
+}
+
+test "each fact rules out just the sets that it's false of" (start: Description, facts: [Fact]) {
+  var set = start.build() else return
+  var worlds = start.worlds(), listed = start.listed()
+  for fact in facts {
+    remaining = worlds.filter(world => match fact {
+      :include(item) => is_in(item, world)
+      :exclude(item) => not is_in(item, world)
+      :at_least(size) => size_of(world) >= size
+      :at_most(size) => size_of(world) <= size
+      :close => world & ~listed == 0
+    })
+
+    if remaining.is_empty() {
+      expect learn(edit set, fact) fails _
+    } else {
+      learn(edit set, fact)
+      worlds = remaining
+      if fact is :include(item) | :exclude(item) { listed |= 1 << item }
+    }
+
+    expect_exactly(set, worlds)
+  }
 }

@@ -33,15 +33,25 @@ pub fn Roster.items_with(self, wanted: Answer) -> List<T> {
 
 // The sizes from leaving every doubtful item out to letting them all in.
 pub fn Roster.sizes(self) -> Limits {
-  Limits {
-    at_least: @certain_count,
-    at_most: if @is_open { none } else { @certain_count + @possible_count },
-  }
+  if @is_open { Limits { at_least: @certain_count, at_most: none } } else { @sizes_if_closed() }
+}
+
+pub fn Roster.sizes_if_closed(self) -> Limits {
+  Limits { at_least: @certain_count, at_most: @certain_count + @possible_count }
 }
 
 pub fn Roster.allows(self, members: Set<T>) -> Bool {
   members.all(item => @has(item) != :no)
     and @listed.all((item, answer) => answer != :yes or members.has(item))
+}
+
+// Finds an item that's certain here and that the other roster excludes.
+pub fn Roster.denied_by(self, other: Roster<T>) -> T? {
+  for item, answer in @listed {
+    if answer == :yes and other.has(item) == :no { return item }
+  }
+
+  none
 }
 
 // Lists an item with this answer, in place of any that it had.
@@ -50,6 +60,8 @@ pub fn Roster.record(edit self, item: T, answer: Answer) {
   @certain_count = @certain_count + Int(answer == :yes) - Int(previous == :yes)
   @possible_count = @possible_count + Int(answer == :unknown) - Int(previous == :unknown)
 }
+
+pub fn Roster.close(edit self) { @is_open = false }
 
 // Makes every listed item that's in doubt certain.
 pub fn Roster.include_possible(edit self) {
@@ -69,4 +81,20 @@ pub fn Roster.exclude_doubtful(edit self) {
 
   @possible_count = 0
   @is_open = false
+}
+
+// Lists the items of both rosters, and gives every item the answer that the rule makes of its two.
+// The rule mustn't make a yes out of answers that aren't, since an unlisted item can't be certain.
+pub fn Roster.combine(
+  self,
+  other: Roster<T>,
+  rule: pure fn(Answer, Answer) -> Answer,
+) -> Roster<T> {
+  var combined = Roster<T>.new(is_open: rule(@has_unlisted(), other.has_unlisted()) == :unknown)
+  for item, mine in @listed { combined.record(item, rule(mine, other.has(item))) }
+  for item, theirs in other.listed {
+    if not @listed.has(item) { combined.record(item, rule(@has_unlisted(), theirs)) }
+  }
+
+  combined
 }
