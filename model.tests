@@ -4,10 +4,23 @@
 import ./answer { Answer }
 import ./partset { Limits, PartialSet }
 
-// Descriptions only list the first four items, and the others stand in for the endless supply of
-// unlisted ones.
-pub const listed_count = 4
-pub const item_count = 9
+// Descriptions only list the first four items. The others are *strangers*, which stand in for the
+// endless supply of unlisted ones. Two limited sets can't have more than eight between them, and an
+// unlimited set still has nine after a limited one is taken from it.
+const listed_count = 4
+const item_count = listed_count + 3 * listed_count + 1
+
+// Strangers are interchangeable, so unbroken runs of them are enough to make any overlap.
+const all_worlds: List<Int> = numbers_below(1 << listed_count).flat_map(with_each_run)
+
+fn with_each_run(listed: Int) -> List<Int> {
+  var worlds: List<Int> = [listed]
+  for start in listed_count..item_count {
+    for end in start + 1..=item_count { worlds.push(listed + (1 << end) - (1 << start)) }
+  }
+
+  worlds
+}
 
 pub type Item = Int where 0 <= it < listed_count
 pub type Limit = Int where 0 <= it <= listed_count
@@ -45,9 +58,7 @@ fn Description.fits(self, world: Int) -> Bool {
   true
 }
 
-pub fn Description.worlds(self) -> List<Int> {
-  numbers_below(1 << item_count).filter(world => @fits(world))
-}
+pub fn Description.worlds(self) -> List<Int> { all_worlds.filter(world => @fits(world)) }
 
 fn Description.items(self, mention: Mention) -> List<Int> {
   numbers_below(listed_count).filter(item => @mentions[item] == mention)
@@ -85,8 +96,7 @@ pub fn expect_summary(set: PartialSet<Int>, worlds: [Int]) {
     expect set.has(item) == verdict(worlds.map(world => is_in(item, world)))
   }
 
-  // No limit is large enough for all of the unlisted items, so only an unlimited set has them all.
-  is_unlimited = worlds.any(world => size_of(world >> listed_count) == item_count - listed_count)
+  is_unlimited = worlds.any(world => size_of(world >> listed_count) > 2 * listed_count)
   sizes = worlds.map(size_of)
   expect sizes.min() == set.sizes().at_least
   expect set.sizes().at_most == if is_unlimited { none } else { sizes.max() }
@@ -97,5 +107,18 @@ pub fn expect_exactly(built: PartialSet<Int>?, worlds: [Int]) {
   expect (built is none) == worlds.is_empty()
   set = built else return
   expect_summary(set, worlds)
-  expect numbers_below(1 << item_count).filter(world => set.allows(members_of(world))) == worlds
+  expect all_worlds.filter(world => set.allows(members_of(world))) == worlds
+}
+
+// Every result of an operation on one world from each list.
+pub fn results(left: [Int], right: [Int], operation: fn(Int, Int) -> Int) -> List<Int> {
+  var is_seen = List.filled(1 << item_count, false), found = List<Int>()
+  for x in left {
+    for y in right {
+      world = operation(x, y)
+      if not replace(edit is_seen[world], true) { found.push(world) }
+    }
+  }
+
+  found
 }

@@ -5,6 +5,7 @@ pub module
 
 import ./answer as answers
 import ./limits as size_limits
+import ./overlap { Overlap }
 import ./roster { Roster }
 
 pub type Answer = answers.Answer
@@ -72,6 +73,34 @@ pub fn PartialSet.sizes(self) -> Limits { @limits }
 // Whether the set could turn out to have just these members.
 pub fn PartialSet.allows(self, members: Set<T>) -> Bool {
   @limits.has(members.size) and @roster.allows(members)
+}
+
+// The result of each of these three is the narrowest description that allows every set that the
+// operands could produce. The operands are taken to be independent of each other.
+
+pub fn PartialSet.union(self, other: PartialSet<T>) -> PartialSet<T> {
+  PartialSet {
+    roster: @roster.combine(other.roster, Answer.either),
+    limits: @overlap(other).union_sizes(),
+  }
+}
+
+pub fn PartialSet.intersection(self, other: PartialSet<T>) -> PartialSet<T> {
+  PartialSet {
+    roster: @roster.combine(other.roster, Answer.both),
+    limits: @overlap(other).intersection_sizes(),
+  }
+}
+
+pub fn PartialSet.difference(self, other: PartialSet<T>) -> PartialSet<T> {
+  PartialSet {
+    roster: @roster.combine(other.roster, Answer.but_not),
+    limits: @overlap(other).difference_sizes(),
+  }
+}
+
+fn PartialSet.overlap(self, other: PartialSet<T>) -> Overlap {
+  Overlap.new(@roster, @limits, other.roster, other.limits)
 }
 
 // Pools two descriptions of the same set.

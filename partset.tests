@@ -1,4 +1,4 @@
-import ./model { Description, Item, Limit, expect_exactly, is_in, size_of }
+import ./model { Description, Item, Limit, expect_exactly, expect_summary, is_in, results, size_of }
 
 type Names = PartialSet<Text>
 
@@ -107,4 +107,40 @@ test "each fact rules out just the sets that it's false of" (start: Description,
 
     expect_exactly(set, worlds)
   }
+}
+
+test "two pairs out of three people have to share one" {
+  pair = Names.new(possible: ["Ann", "Bo", "Cy"], at_least: 2, at_most: 2)
+  expect pair.intersection(pair).sizes() == Limits { at_least: 1, at_most: 2 }
+  expect pair.union(pair).sizes() == Limits { at_least: 2, at_most: 3 }
+  expect pair.difference(pair).sizes() == Limits { at_least: 0, at_most: 1 }
+}
+
+test "taking known members from an open set leaves it open to everyone else" {
+  rest = Names.unknown().difference(Names.exactly(["Ann"]))
+  expect rest.has("Ann") == :no and rest.has("Bo") == :unknown
+  expect rest.sizes() == Limits { at_least: 0, at_most: none }
+}
+
+test "a difference loses a certain member if the other set has to take one" {
+  left = Names.new(["Ann", "Cy"], at_most: 3, is_open: true)
+  right = Names.new(["Bo", "Di"], ["Ann", "Cy"], at_least: 3)
+  expect left.difference(right).sizes() == Limits { at_least: 0, at_most: 2 }
+}
+
+test "the largest limits don't overflow" {
+  largest = Size.largest()
+  huge = Names.new(excluded: ["Ann"], at_least: largest, at_most: largest, is_open: true)
+  expect huge.union(huge).sizes() == Limits { at_least: largest, at_most: none }
+  expect huge.union(Names.exactly(["Ann"])).sizes() == Limits { at_least: largest, at_most: none }
+  expect huge.intersection(huge).sizes() == Limits { at_least: 0, at_most: largest }
+  expect Names.unknown().difference(huge).sizes() == Limits { at_least: 0, at_most: none }
+}
+
+test "an operation's result is as narrow as it can truthfully be" (a: Description, b: Description) {
+  left = a.build() else return
+  right = b.build() else return
+  expect_summary(left.union(right), results(a.worlds(), b.worlds(), (x, y) => x | y))
+  expect_summary(left.intersection(right), results(a.worlds(), b.worlds(), (x, y) => x & y))
+  expect_summary(left.difference(right), results(a.worlds(), b.worlds(), (x, y) => x & ~y))
 }

@@ -83,6 +83,11 @@ pub fn Roster.exclude_doubtful(edit self) {
   @is_open = false
 }
 
+// The items that either roster lists, once each.
+pub fn Roster.listed_with(self, other: Roster<T>) -> List<T> {
+  @listed.keys() + other.listed.keys().filter(item => not @listed.has(item))
+}
+
 // Lists the items of both rosters, and gives every item the answer that the rule makes of its two.
 // The rule mustn't make a yes out of answers that aren't, since an unlisted item can't be certain.
 pub fn Roster.combine(
@@ -91,10 +96,6 @@ pub fn Roster.combine(
   rule: pure fn(Answer, Answer) -> Answer,
 ) -> Roster<T> {
   var combined = Roster<T>.new(is_open: rule(@has_unlisted(), other.has_unlisted()) == :unknown)
-  for item, mine in @listed { combined.record(item, rule(mine, other.has(item))) }
-  for item, theirs in other.listed {
-    if not @listed.has(item) { combined.record(item, rule(@has_unlisted(), theirs)) }
-  }
-
+  for item in @listed_with(other) { combined.record(item, rule(@has(item), other.has(item))) }
   combined
 }
