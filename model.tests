@@ -122,3 +122,10 @@ pub fn results(left: [Int], right: [Int], operation: fn(Int, Int) -> Int) -> Lis
 
   found
 }
+
+// The honest answer to a question about one world from each list.
+pub fn compare(left: [Int], right: [Int], holds: fn(Int, Int) -> Bool) -> Answer {
+  can_hold = left.any(x => right.any(y => holds(x, y)))
+  must_hold = left.all(x => right.all(y => holds(x, y)))
+  if must_hold { :yes } else if can_hold { :unknown } else { :no }
+}

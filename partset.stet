@@ -14,11 +14,25 @@ pub type Limits = size_limits.Limits
 // A description of one finite set. It *allows* each set that the real one could turn out to be.
 pub type PartialSet<T: Key + Copy + Owned> { roster: Roster<T>, limits: Limits }
 
+// Two descriptions are equal if they list the same items, in any order, and allow the same sets.
+pub PartialSet is Equal
+
 // Why no set fits what has been said.
 pub type Contradiction<T: Key + Copy + Owned> =
-  | in_and_out(T)  // This item is both certain and excluded.
-  // It needs at least the first number, and can have at most the second.
+  // This item is both certain and excluded.
+  | in_and_out(T)
+  // The set needs at least the first number of members, and can have at most the second.
   | no_size_fits(Size, Size)
+
+pub Contradiction<T: Shown> is Shown {
+  fn text(self) -> Text {
+    match self {
+      :in_and_out(item) => "{item} would have to be both in the set and out of it"
+      :no_size_fits(fewest, most) =>
+        "the size would have to be at least {fewest} and at most {most}"
+    }
+  }
+}
 
 // Describes a set. If it's open, it may also have items that aren't in any of the lists. An item
 // that's certain or excluded stays so if it's in `possible` too.
@@ -73,6 +87,32 @@ pub fn PartialSet.sizes(self) -> Limits { @limits }
 // Whether the set could turn out to have just these members.
 pub fn PartialSet.allows(self, members: Set<T>) -> Bool {
   @limits.has(members.size) and @roster.allows(members)
+}
+
+// Whether nothing is left in doubt, so that the certain members are the whole set.
+pub fn PartialSet.is_fully_known(self) -> Bool { not @roster.has_doubts() }
+
+// Whether the set's size is within these limits.
+pub fn PartialSet.has_size(self, at_least: Size = 0, at_most: Size? = none) -> Answer {
+  common = @limits.intersection(Limits { at_least, at_most })
+  if common.is_empty() { :no } else if common == @limits { :yes } else { :unknown }
+}
+
+pub fn PartialSet.is_empty(self) -> Answer { @has_size(at_most: 0) }
+
+pub fn PartialSet.is_subset_of(self, other: PartialSet<T>) -> Answer {
+  @difference(other).is_empty()
+}
+
+// Whether the two sets have a member in common.
+pub fn PartialSet.overlaps(self, other: PartialSet<T>) -> Answer {
+  @intersection(other).has_size(at_least: 1)
+}
+
+// Whether the two sets have the same members. `==` compares their descriptions instead.
+pub fn PartialSet.is_same_as(self, other: PartialSet<T>) -> Answer {
+  _ = @merge(other) catch _ { return :no }
+  if @is_fully_known() and other.is_fully_known() { :yes } else { :unknown }
 }
 
 // The result of each of these three is the narrowest description that allows every set that the

@@ -1,4 +1,7 @@
-import ./model { Description, Item, Limit, expect_exactly, expect_summary, is_in, results, size_of }
+import ./model {
+  Description, Item, Limit, compare, expect_exactly, expect_summary, is_in, results, size_of,
+  verdict,
+}
 
 type Names = PartialSet<Text>
 
@@ -73,6 +76,13 @@ test "a merge allows just the sets that fit both" (a: Description, b: Descriptio
   expect_exactly(merged, a.worlds().filter(world => right_worlds.has(world)))
 }
 
+test "merging again, or the other way round, adds nothing" (a: Description, b: Description) {
+  left = a.build() else return
+  right = b.build() else return
+  merged = left.merge(right) catch _ { return }
+  expect right.merge(left) == merged and merged.merge(left) == merged
+}
+
 type Fact = include(Item) | exclude(Item) | at_least(Limit) | at_most(Limit) | close
 
 fn learn(edit set: PartialSet<Int>, fact: Fact) {
@@ -143,4 +153,55 @@ test "an operation's result is as narrow as it can truthfully be" (a: Descriptio
   expect_summary(left.union(right), results(a.worlds(), b.worlds(), (x, y) => x | y))
   expect_summary(left.intersection(right), results(a.worlds(), b.worlds(), (x, y) => x & y))
   expect_summary(left.difference(right), results(a.worlds(), b.worlds(), (x, y) => x & ~y))
+}
+
+test "questions are answered yes, no or unknown" {
+  party = Names.new(["Ann"], ["Bo", "Cy"])
+  expect party.is_empty() == :no and Names.exactly([]).is_empty() == :yes
+  expect party.has_size(at_most: 3) == :yes and party.has_size(at_least: 2) == :unknown
+  expect Names.exactly(["Ann"]).is_subset_of(party) == :yes
+  expect party.overlaps(Names.exactly(["Bo"])) == :unknown
+  expect Names.exactly(["Ann", "Bo"]).is_same_as(Names.exactly(["Bo", "Ann"])) == :yes
+}
+
+test "sizes can answer a question that no single member does" {
+  pair = Names.new(possible: ["Ann", "Bo", "Cy"], at_least: 2, at_most: 2)
+  single = Names.new(possible: ["Ann", "Bo", "Cy"], at_most: 1)
+  expect pair.overlaps(pair) == :yes
+  expect pair.is_subset_of(single) == :no and pair.is_same_as(single) == :no
+}
+
+test "a question about size is unknown only if it could go either way" (
+  description: Description,
+  at_least: Limit,
+  at_most: Limit,
+) {
+  set = description.build() else return
+  sizes = description.worlds().map(size_of)
+  expect set.has_size(at_least, at_most) == verdict(sizes.map(size => at_least <= size <= at_most))
+  expect set.has_size(at_least) == verdict(sizes.map(size => at_least <= size))
+  expect set.is_empty() == verdict(sizes.map(size => size == 0))
+  expect set.is_fully_known() == (sizes.size == 1)
+}
+
+test "a comparison is unknown only if it could go either way" (a: Description, b: Description) {
+  left = a.build() else return
+  right = b.build() else return
+  expect left.is_subset_of(right) == compare(a.worlds(), b.worlds(), (x, y) => x & ~y == 0)
+  expect left.overlaps(right) == compare(a.worlds(), b.worlds(), (x, y) => x & y != 0)
+  expect left.is_same_as(right) == compare(a.worlds(), b.worlds(), (x, y) => x == y)
+}
+
+test "a clash of sizes reads as a sentence" {
+  clash: Contradiction<Text> = :no_size_fits(3, 2)
+  expect "{clash}" == "the size would have to be at least 3 and at most 2"
+}
+
+type Seat { row: Text, number: Int }
+
+test "an item can be a record, even one that can't be printed" {
+  seat = Seat { row: "A", number: 1 }
+  var taken = PartialSet.exactly([seat])
+  expect taken.union(PartialSet<Seat>.unknown()).has(seat) == :yes
+  expect taken.exclude(seat) fails :in_and_out(Seat { number: 1, .. })
 }
