@@ -1,0 +1,34 @@
+// Times each kind of call on sets that list a million items.
+import partset { PartialSet }
+
+const count = 1_000_000
+
+fn timed(label: Str, work: fn() -> Text fails partset.Contradiction<Int>) {
+  start = Clock.monotonic()
+  outcome = work()
+  Console.print("{label}: {outcome}, in {(Clock.monotonic() - start).ms()} ms")
+}
+
+// A tenth of the items are certain, and at most half are members.
+fn sample(first: Int) -> PartialSet<Int> {
+  items = List.filled_by(count, n => first + n)
+  PartialSet.new(items[..count / 10], items, at_most: count / 2)
+}
+
+fn main() {
+  var left = sample(0)
+  right = sample(count / 2)
+  timed("new", () => "{sample(0).sizes()}")
+  timed("union", () => "{left.union(right).sizes()}")
+  timed("intersection", () => "{left.intersection(right).sizes()}")
+  timed("difference", () => "{left.difference(right).sizes()}")
+  timed("merge", () => "{left.merge(left).sizes()}")
+  timed("overlaps", () => "{left.overlaps(right)}")
+  timed("one reply for each item", () => {
+    for item in 0..count {
+      if item < count / 2 { left.include(item) } else { left.exclude(item) }
+    }
+
+    "{left.sizes()}"
+  })
+}
