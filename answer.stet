@@ -2,6 +2,13 @@
 
 pub type Answer = yes | no | unknown
 
+// Whether this answer leaves room for the truth to be as given.
+pub table Answer.allows(self, truth: Bool) -> Bool {
+  :yes | false => false
+  :no  | true  => false
+  _    | _     => true
+}
+
 // Whether both things are true.
 pub table Answer.both(self, other: Answer) -> Answer {
   :no  | _    => :no

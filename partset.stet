@@ -6,7 +6,7 @@ pub module
 import ./answer as answers
 import ./limits as size_limits
 import ./overlap { Overlap }
-import ./roster { Roster }
+import ./roster { Roster, size_is_bounded }
 
 pub type Answer = answers.Answer
 pub type Limits = size_limits.Limits
@@ -145,6 +145,10 @@ fn PartialSet.overlap(self, other: PartialSet<T>) -> Overlap {
 
 // Pools two descriptions of the same set.
 pub fn PartialSet.merge(self, other: PartialSet<T>) -> PartialSet<T> fails Contradiction<T> {
+  claim every members: Set<T> {
+    (@allows(members) and other.allows(members)) == (succeeds and result.allows(members))
+  }
+
   disputed = @roster.denied_by(other.roster) else other.roster.denied_by(@roster)
   if disputed is some(item) { fail :in_and_out(item) }
 
@@ -158,12 +162,22 @@ fn more_definite(a: Answer, b: Answer) -> Answer {
 // Each of the next four adds one fact, in amortized constant time. If it fails, nothing changes.
 
 pub fn PartialSet.include(edit self, item: T) fails Contradiction<T> {
+  claim if fails { identical(self, old self) }
+  claim every members: Set<T> {
+    ((old self).allows(members) and members.has(item)) == (succeeds and @allows(members))
+  }
+
   if @has(item) == :no { fail :in_and_out(item) }
   @roster.record(item, :yes)
   settle(edit @roster, edit @limits)
 }
 
 pub fn PartialSet.exclude(edit self, item: T) fails Contradiction<T> {
+  claim if fails { identical(self, old self) }
+  claim every members: Set<T> {
+    ((old self).allows(members) and not members.has(item)) == (succeeds and @allows(members))
+  }
+
   if @has(item) == :yes { fail :in_and_out(item) }
   @roster.record(item, :no)
   settle(edit @roster, edit @limits)
@@ -172,18 +186,43 @@ pub fn PartialSet.exclude(edit self, item: T) fails Contradiction<T> {
 // Adds to the limits that the set already has, so a looser one has no effect.
 pub fn PartialSet.limit_size(edit self, at_least: Size = 0, at_most: Size? = none)
     fails Contradiction<T> {
+  claim if fails { identical(self, old self) }
+  claim every members: Set<T> {
+    ((old self).allows(members) and Limits { at_least, at_most }.has(members.size))
+      == (succeeds and @allows(members))
+  }
+
   @limits = common_sizes<T>(@limits, Limits { at_least, at_most })
   settle(edit @roster, edit @limits)
 }
 
 // Says that the set has no items but those that have been listed.
 pub fn PartialSet.close(edit self) fails Contradiction<T> {
+  claim if fails { identical(self, old self) }
+  claim every members: Set<T> {
+    ((old self).allows(members) and members.all(item => (old self).roster.listed.has(item)))
+      == (succeeds and @allows(members))
+  } by {
+    if (old @roster).allows(members) { size_is_bounded(old @roster, members) }
+  }
+
   @limits = common_sizes<T>(@limits, @roster.sizes_if_closed())
   @roster.close()
   settle(edit @roster, edit @limits)
 }
 
 fn settled<T: Key + Copy + Owned>(take roster: Roster<T>, wanted: Limits) -> PartialSet<T> {
+  claim every members: Set<T> {
+    (wanted.has(members.size) and (old roster).allows(members))
+      == (succeeds and result.allows(members))
+  }
+
+  prove every members: Set<T> {
+    if roster.allows(members) { roster.sizes().has(members.size) }
+  } by {
+    size_is_bounded(roster, members)
+  }
+
   var limits = common_sizes<T>(roster.sizes(), wanted)
   settle(edit roster, edit limits)
   PartialSet { roster, limits }
@@ -201,6 +240,13 @@ fn common_sizes<T: Key + Copy + Owned>(a: Limits, b: Limits) -> Limits fails Con
 // Lets the roster narrow the limits, and the limits decide the doubtful items. A limit treats all
 // of those alike, so it decides either all of them or none.
 fn settle<T: Key + Copy + Owned>(edit roster: Roster<T>, edit limits: Limits) {
+  claim every members: Set<T> {
+    (limits.has(members.size) and roster.allows(members))
+      == ((old limits).has(members.size) and (old roster).allows(members))
+  } by {
+    if (old roster).allows(members) { size_is_bounded(old roster, members) }
+  }
+
   limits = limits.intersection(roster.sizes())
   if not roster.has_doubts() { return }
 

@@ -1,5 +1,7 @@
 // What's known about each item on its own, without regard to limits on size.
 
+part proofs/roster
+
 import ./answer { Answer }
 import ./limits { Limits }
 
@@ -28,6 +30,10 @@ pub fn Roster.has_unlisted(self) -> Answer {
 pub fn Roster.has_doubts(self) -> Bool { @is_open or @possible_count > 0 }
 
 pub fn Roster.items_with(self, wanted: Answer) -> List<T> {
+  claim every item: T {
+    result.has(item) == (@listed.has(item) and @has(item) == wanted)
+  }
+
   @listed.filter_map((item, answer) => if answer == wanted { item } else { none })
 }
 
@@ -41,12 +47,20 @@ pub fn Roster.sizes_if_closed(self) -> Limits {
 }
 
 pub fn Roster.allows(self, members: Set<T>) -> Bool {
+  claim result == every item: T { @has(item).allows(members.has(item)) }
+
   members.all(item => @has(item) != :no)
     and @listed.all((item, answer) => answer != :yes or members.has(item))
 }
 
 // Finds an item that's certain here and that the other roster excludes.
 pub fn Roster.denied_by(self, other: Roster<T>) -> T? {
+  claim if result is some(item) {
+    @has(item) == :yes and other.has(item) == :no
+  } else {
+    every item: T { @has(item) != :yes or other.has(item) != :no }
+  }
+
   for item, answer in @listed {
     if answer == :yes and other.has(item) == :no { return item }
   }
@@ -56,6 +70,11 @@ pub fn Roster.denied_by(self, other: Roster<T>) -> T? {
 
 // Lists an item with this answer, in place of any that it had.
 pub fn Roster.record(edit self, item: T, answer: Answer) {
+  claim @is_open == old @is_open and @listed.get(item) == answer
+  claim every other: T {
+    other == item or @listed.get(other) == (old @listed).get(other)
+  }
+
   previous = @listed.put(item, answer)
   @certain_count = @certain_count + Int(answer == :yes) - Int(previous == :yes)
   @possible_count = @possible_count + Int(answer == :unknown) - Int(previous == :unknown)
@@ -65,6 +84,11 @@ pub fn Roster.close(edit self) { @is_open = false }
 
 // Makes every listed item that's in doubt certain.
 pub fn Roster.include_possible(edit self) {
+  require not @is_open
+  claim every item: T {
+    @has(item) == if (old self).has(item) == :no { :no } else { :yes }
+  }
+
   for _, edit answer in @listed {
     if answer == :unknown { answer = :yes }
   }
@@ -75,6 +99,10 @@ pub fn Roster.include_possible(edit self) {
 
 // Excludes every item that's in doubt, whether it's listed or not.
 pub fn Roster.exclude_doubtful(edit self) {
+  claim every item: T {
+    @has(item) == if (old self).has(item) == :yes { :yes } else { :no }
+  }
+
   for _, edit answer in @listed {
     if answer == :unknown { answer = :no }
   }
@@ -85,17 +113,33 @@ pub fn Roster.exclude_doubtful(edit self) {
 
 // The items that either roster lists, once each.
 pub fn Roster.listed_with(self, other: Roster<T>) -> List<T> {
+  claim result.all_distinct(item => item)
+  claim every item: T {
+    result.has(item) == (@listed.has(item) or other.listed.has(item))
+  }
+
   @listed.keys() + other.listed.keys().filter(item => not @listed.has(item))
 }
 
 // Lists the items of both rosters, and gives every item the answer that the rule makes of its two.
-// The rule mustn't make a yes out of answers that aren't, since an unlisted item can't be certain.
 pub fn Roster.combine(
   self,
   other: Roster<T>,
   rule: pure fn(Answer, Answer) -> Answer,
 ) -> Roster<T> {
+  require rule(@has_unlisted(), other.has_unlisted()) != :yes
+  claim every item: T { result.has(item) == rule(@has(item), other.has(item)) }
+
   var combined = Roster<T>.new(is_open: rule(@has_unlisted(), other.has_unlisted()) == :unknown)
-  for item in @listed_with(other) { combined.record(item, rule(@has(item), other.has(item))) }
+  items = @listed_with(other)
+  for at, item in items {
+    invariant every done: T {
+      combined.listed.get(done)
+        == if items[..at].has(done) { rule(@has(done), other.has(done)) } else { none }
+    }
+
+    combined.record(item, rule(@has(item), other.has(item)))
+  }
+
   combined
 }
