@@ -12,6 +12,11 @@ pub fn Limits.has(self, size: Int) -> Bool {
   if @at_most is some(most) { @at_least <= size <= most } else { @at_least <= size }
 }
 
+// The same as `has`, for a number that a proof has worked out.
+pub spec fn Limits.spans(self, size: Int) -> Bool {
+  @at_least <= size and if @at_most is some(most) { size <= most } else { true }
+}
+
 pub fn Limits.is_empty(self) -> Bool { not @has(@at_least) }
 
 pub fn Limits.intersection(self, other: Limits) -> Limits {

@@ -4,9 +4,11 @@
 // of answers are interchangeable, so all that matters is how many there are of each pair, and each
 // extreme comes from spending the picks greedily.
 
+part proofs/overlap
+
 import ./answer { Answer }
 import ./limits { Limits }
-import ./roster { Roster }
+import ./roster { Roster, counts_over, size_is_count }
 
 // Stands for infinity: the number of unlisted items, or the picks of a set with no upper limit. It
 // stays above every Size when a few are taken from it, and a few of it add up without overflow.
@@ -33,6 +35,10 @@ pub fn Overlap.new<T: Key + Copy + Owned>(
   right: Roster<T>,
   right_limits: Limits,
 ) -> Overlap {
+  claim result.counts(left, right)
+  claim result.left.has_limits(left_limits, left.certain_count)
+  claim result.right.has_limits(right_limits, right.certain_count)
+
   pairs = Pairs {
     listed: left.listed_with(right).map(item => (left.has(item), right.has(item))),
     unlisted: (left.has_unlisted(), right.has_unlisted()),

@@ -5,7 +5,7 @@ pub module
 
 import ./answer as answers
 import ./limits as size_limits
-import ./overlap { Overlap }
+import ./overlap { Overlap, sizes_are_sound }
 import ./roster { Roster, size_is_bounded }
 
 pub type Answer = answers.Answer
@@ -119,6 +119,14 @@ pub fn PartialSet.is_same_as(self, other: PartialSet<T>) -> Answer {
 // operands could produce. The operands are taken to be independent of each other.
 
 pub fn PartialSet.union(self, other: PartialSet<T>) -> PartialSet<T> {
+  claim every x: Set<T>, y: Set<T> {
+    if @allows(x) and other.allows(y) { result.allows(x.union(y)) }
+  } by {
+    prove x.union(y).size == x.size + y.size - x.count(item => y.has(item))
+    prove result.limits.has(x.union(y).size)
+    prove result.roster.allows(x.union(y))
+  }
+
   PartialSet {
     roster: @roster.combine(other.roster, Answer.either),
     limits: @overlap(other).union_sizes(),
@@ -126,6 +134,14 @@ pub fn PartialSet.union(self, other: PartialSet<T>) -> PartialSet<T> {
 }
 
 pub fn PartialSet.intersection(self, other: PartialSet<T>) -> PartialSet<T> {
+  claim every x: Set<T>, y: Set<T> {
+    if @allows(x) and other.allows(y) { result.allows(x.intersection(y)) }
+  } by {
+    prove x.intersection(y).size == x.count(item => y.has(item))
+    prove result.limits.has(x.intersection(y).size)
+    prove result.roster.allows(x.intersection(y))
+  }
+
   PartialSet {
     roster: @roster.combine(other.roster, Answer.both),
     limits: @overlap(other).intersection_sizes(),
@@ -133,6 +149,14 @@ pub fn PartialSet.intersection(self, other: PartialSet<T>) -> PartialSet<T> {
 }
 
 pub fn PartialSet.difference(self, other: PartialSet<T>) -> PartialSet<T> {
+  claim every x: Set<T>, y: Set<T> {
+    if @allows(x) and other.allows(y) { result.allows(x.difference(y)) }
+  } by {
+    prove x.difference(y).size == x.size - x.count(item => y.has(item))
+    prove result.limits.has(x.difference(y).size)
+    prove result.roster.allows(x.difference(y))
+  }
+
   PartialSet {
     roster: @roster.combine(other.roster, Answer.but_not),
     limits: @overlap(other).difference_sizes(),
@@ -140,6 +164,14 @@ pub fn PartialSet.difference(self, other: PartialSet<T>) -> PartialSet<T> {
 }
 
 fn PartialSet.overlap(self, other: PartialSet<T>) -> Overlap {
+  claim every x: Set<T>, y: Set<T> {
+    if @allows(x) and other.allows(y) {
+      result.has_room(x.size, y.size, x.count(item => y.has(item)))
+    }
+  } by {
+    sizes_are_sound(result, @roster, @limits, other.roster, other.limits, x, y)
+  }
+
   Overlap.new(@roster, @limits, other.roster, other.limits)
 }
 
