@@ -4,7 +4,7 @@
 // of answers are interchangeable, so all that matters is how many there are of each pair, and each
 // extreme comes from spending the picks greedily.
 
-part proofs/overlap
+part proofs/overlap_settled, proofs/overlap_sound
 
 import ./answer { Answer }
 import ./limits { Limits }

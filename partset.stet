@@ -5,7 +5,7 @@ pub module
 
 import ./answer as answers
 import ./limits as size_limits
-import ./overlap { Overlap, sizes_are_sound }
+import ./overlap as overlaps { Overlap }
 import ./roster { Roster, size_is_bounded }
 
 pub type Answer = answers.Answer
@@ -13,6 +13,7 @@ pub type Limits = size_limits.Limits
 
 // A description of one finite set. It *allows* each set that the real one could turn out to be.
 pub type PartialSet<T: Key + Copy + Owned> { roster: Roster<T>, limits: Limits }
+  claim @roster.is_settled(@limits)
 
 // Two descriptions are equal if they list the same items, in any order, and allow the same sets.
 pub PartialSet is Equal
@@ -127,10 +128,10 @@ pub fn PartialSet.union(self, other: PartialSet<T>) -> PartialSet<T> {
     prove result.roster.allows(x.union(y))
   }
 
-  PartialSet {
-    roster: @roster.combine(other.roster, Answer.either),
-    limits: @overlap(other).union_sizes(),
-  }
+  roster = @roster.combine(other.roster, Answer.either)
+  overlap = @overlap(other)
+  proof overlaps.union_is_settled(overlap, @roster, other.roster, roster)
+  PartialSet { roster, limits: overlap.union_sizes() }
 }
 
 pub fn PartialSet.intersection(self, other: PartialSet<T>) -> PartialSet<T> {
@@ -142,10 +143,10 @@ pub fn PartialSet.intersection(self, other: PartialSet<T>) -> PartialSet<T> {
     prove result.roster.allows(x.intersection(y))
   }
 
-  PartialSet {
-    roster: @roster.combine(other.roster, Answer.both),
-    limits: @overlap(other).intersection_sizes(),
-  }
+  roster = @roster.combine(other.roster, Answer.both)
+  overlap = @overlap(other)
+  proof overlaps.intersection_is_settled(overlap, @roster, other.roster, roster)
+  PartialSet { roster, limits: overlap.intersection_sizes() }
 }
 
 pub fn PartialSet.difference(self, other: PartialSet<T>) -> PartialSet<T> {
@@ -157,19 +158,24 @@ pub fn PartialSet.difference(self, other: PartialSet<T>) -> PartialSet<T> {
     prove result.roster.allows(x.difference(y))
   }
 
-  PartialSet {
-    roster: @roster.combine(other.roster, Answer.but_not),
-    limits: @overlap(other).difference_sizes(),
-  }
+  roster = @roster.combine(other.roster, Answer.but_not)
+  overlap = @overlap(other)
+  proof overlaps.difference_is_settled(overlap, @roster, other.roster, roster)
+  PartialSet { roster, limits: overlap.difference_sizes() }
 }
 
 fn PartialSet.overlap(self, other: PartialSet<T>) -> Overlap {
+  claim result.counts(@roster, other.roster)
+  claim result.has_choices() by {
+    overlaps.settled_sides_have_choices(result, @roster, @limits, other.roster, other.limits)
+  }
+
   claim every x: Set<T>, y: Set<T> {
     if @allows(x) and other.allows(y) {
       result.has_room(x.size, y.size, x.count(item => y.has(item)))
     }
   } by {
-    sizes_are_sound(result, @roster, @limits, other.roster, other.limits, x, y)
+    overlaps.sizes_are_sound(result, @roster, @limits, other.roster, other.limits, x, y)
   }
 
   Overlap.new(@roster, @limits, other.roster, other.limits)
@@ -272,6 +278,9 @@ fn common_sizes<T: Key + Copy + Owned>(a: Limits, b: Limits) -> Limits fails Con
 // Lets the roster narrow the limits, and the limits decide the doubtful items. A limit treats all
 // of those alike, so it decides either all of them or none.
 fn settle<T: Key + Copy + Owned>(edit roster: Roster<T>, edit limits: Limits) {
+  proved require not limits.intersection(roster.sizes()).is_empty()
+  claim roster.is_settled(limits)
+
   claim every members: Set<T> {
     (limits.has(members.size) and roster.allows(members))
       == ((old limits).has(members.size) and (old roster).allows(members))

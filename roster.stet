@@ -46,6 +46,20 @@ pub fn Roster.sizes_if_closed(self) -> Limits {
   Limits { at_least: @certain_count, at_most: @certain_count + @possible_count }
 }
 
+// The limits have at least one size, and only ones that the roster can reach. If any item is in
+// doubt, they leave room to add it to the certain members, and can also be met without it.
+pub spec fn Roster.is_settled(self, limits: Limits) -> Bool {
+  candidates = @certain_count + @possible_count
+  is_reachable = @is_open or limits.at_most is some(most) and most <= candidates
+  can_add = limits.at_most != @certain_count
+  can_omit = @is_open or limits.at_least < candidates
+
+  limits.spans(limits.at_least)
+    and @certain_count <= limits.at_least
+    and is_reachable
+    and (not @has_doubts() or can_add and can_omit)
+}
+
 pub fn Roster.allows(self, members: Set<T>) -> Bool {
   claim result == every item: T { @has(item).allows(members.has(item)) }
 
@@ -128,7 +142,7 @@ pub fn Roster.combine(
   rule: pure fn(Answer, Answer) -> Answer,
 ) -> Roster<T> {
   require rule(@has_unlisted(), other.has_unlisted()) != :yes
-  claim every item: T { result.has(item) == rule(@has(item), other.has(item)) }
+  claim result.is_combination(self, other, rule)
 
   var combined = Roster<T>.new(is_open: rule(@has_unlisted(), other.has_unlisted()) == :unknown)
   items = @listed_with(other)
@@ -142,4 +156,16 @@ pub fn Roster.combine(
   }
 
   combined
+}
+
+pub spec fn Roster.is_combination(
+  self,
+  left: Roster<T>,
+  right: Roster<T>,
+  rule: fn(Answer, Answer) -> Answer,
+) -> Bool {
+  @has_unlisted() == rule(left.has_unlisted(), right.has_unlisted()) and every item: T {
+    @has(item) == rule(left.has(item), right.has(item))
+      and @listed.has(item) == (left.listed.has(item) or right.listed.has(item))
+  }
 }

@@ -1,3 +1,5 @@
+// Proves that no two real sets give a result whose size is outside the limits.
+
 part of overlap
 
 // How many of these items have this pair of answers.
