@@ -28,13 +28,13 @@ type Side {
 
 pub type Overlap { both_certain: Count, both_doubtful: Count, left: Side, right: Side }
 
-// Each set's limits have to be within its roster's sizes.
 pub fn Overlap.new<T: Key + Copy + Owned>(
   left: Roster<T>,
   left_limits: Limits,
   right: Roster<T>,
   right_limits: Limits,
 ) -> Overlap {
+  proved require left.is_settled(left_limits), right.is_settled(right_limits)
   claim result.counts(left, right)
   claim result.left.has_limits(left_limits, left.certain_count)
   claim result.right.has_limits(right_limits, right.certain_count)
@@ -73,6 +73,8 @@ fn Pairs.count(self, left: Answer, right: Answer) -> Count {
 }
 
 fn most_picks(limits: Limits, certain_count: Size) -> Count {
+  proved require if limits.at_most is some(most) { certain_count <= most }
+
   if limits.at_most is some(most) { most - certain_count } else { endless }
 }
 
@@ -133,5 +135,7 @@ pub fn Overlap.difference_sizes(self) -> Limits {
 
 // A limit that's too large for a Size is loosened, which never rules out a set.
 fn limits_between(fewest: Int, most: Int) -> Limits {
+  require fewest >= 0
+
   Limits { at_least: min(fewest, Size.largest()), at_most: Size.of(most) }
 }

@@ -3,6 +3,8 @@
 
 pub module
 
+must only panic explicitly
+
 import ./answer as answers
 import ./limits as size_limits
 import ./overlap as overlaps { Overlap }
@@ -45,29 +47,38 @@ pub fn PartialSet.new(
   at_most: Size? = none,
   is_open: Bool = false,
 ) -> PartialSet<T> fails Contradiction<T> {
+  claim every members: Set<T> {
+    fits = certain.all(item => members.has(item))
+      and not excluded.any(item => members.has(item))
+      and (is_open or members.all(item => certain.has(item) or possible.has(item)))
+      and at_least <= members.size <= (at_most else members.size)
+
+    fits == (succeeds and result.allows(members))
+  }
+
   var roster = Roster<T>.new(is_open)
-  for item in certain { roster.record(item, :yes) }
-  for item in possible {
-    if roster.has(item) != :yes { roster.record(item, :unknown) }
-  }
-
-  for item in excluded {
-    if roster.has(item) == :yes { fail :in_and_out(item) }
-    roster.record(item, :no)
-  }
-
+  roster.add_unlisted(certain, :yes)
+  if excluded.first_where(item => roster.has(item) == :yes) is some(item) { fail :in_and_out(item) }
+  roster.add_unlisted(excluded, :no)
+  roster.add_unlisted(possible, :unknown)
   settled(roster, Limits { at_least, at_most })
 }
 
 // A set that's fully known.
 pub fn PartialSet.exactly(items: [T]) -> PartialSet<T> {
+  claim every item: T {
+    result.has(item) == if items.has(item) { :yes } else { :no }
+  }
+
   var roster = Roster<T>.new(is_open: false)
-  for item in items { roster.record(item, :yes) }
+  roster.add_unlisted(items, :yes)
   PartialSet { limits: roster.sizes(), roster }
 }
 
 // A set of which nothing is known.
 pub fn PartialSet.unknown() -> PartialSet<T> {
+  claim every members: Set<T> { result.allows(members) }
+
   roster = Roster<T>.new(is_open: true)
   PartialSet { limits: roster.sizes(), roster }
 }
@@ -91,29 +102,54 @@ pub fn PartialSet.allows(self, members: Set<T>) -> Bool {
 }
 
 // Whether nothing is left in doubt, so that the certain members are the whole set.
-pub fn PartialSet.is_fully_known(self) -> Bool { not @roster.has_doubts() }
+pub fn PartialSet.is_fully_known(self) -> Bool {
+  claim if result {
+    every item: T { @has(item) != :unknown }
+  }
+
+  not @roster.has_doubts()
+}
 
 // Whether the set's size is within these limits.
 pub fn PartialSet.has_size(self, at_least: Size = 0, at_most: Size? = none) -> Answer {
-  common = @limits.intersection(Limits { at_least, at_most })
-  if common.is_empty() { :no } else if common == @limits { :yes } else { :unknown }
+  is_within(@limits, at_least, at_most)
 }
 
 pub fn PartialSet.is_empty(self) -> Answer { @has_size(at_most: 0) }
 
 pub fn PartialSet.is_subset_of(self, other: PartialSet<T>) -> Answer {
-  @difference(other).is_empty()
+  claim every x: Set<T>, y: Set<T> {
+    if @allows(x) and other.allows(y) { result.allows(y.has_all(x)) }
+  }
+
+  is_within(@overlap(other).difference_sizes(), 0, 0)
 }
 
 // Whether the two sets have a member in common.
 pub fn PartialSet.overlaps(self, other: PartialSet<T>) -> Answer {
-  @intersection(other).has_size(at_least: 1)
+  claim every x: Set<T>, y: Set<T> {
+    if @allows(x) and other.allows(y) { result.allows(x.has_any(y)) }
+  } by {
+    prove x.has_any(y) == (x.count(item => y.has(item)) > 0)
+  }
+
+  is_within(@overlap(other).intersection_sizes(), 1, none)
 }
 
 // Whether the two sets have the same members. `==` compares their descriptions instead.
 pub fn PartialSet.is_same_as(self, other: PartialSet<T>) -> Answer {
+  claim every x: Set<T>, y: Set<T> {
+    if @allows(x) and other.allows(y) { result.allows(x == y) }
+  }
+
   _ = @merge(other) catch _ { return :no }
   if @is_fully_known() and other.is_fully_known() { :yes } else { :unknown }
+}
+
+// Whether a size, which could be any of `sizes`, is within these limits.
+fn is_within(sizes: Limits, at_least: Size, at_most: Size?) -> Answer {
+  common = sizes.intersection(Limits { at_least, at_most })
+  if common.is_empty() { :no } else if common == sizes { :yes } else { :unknown }
 }
 
 // The result of each of these three is the narrowest description that allows every set that the
@@ -187,6 +223,9 @@ pub fn PartialSet.merge(self, other: PartialSet<T>) -> PartialSet<T> fails Contr
     (@allows(members) and other.allows(members)) == (succeeds and result.allows(members))
   }
 
+  claim if succeeds { result.roster.keeps_answers_of(@roster) }
+  claim if succeeds { result.roster.keeps_answers_of(other.roster) }
+
   disputed = @roster.denied_by(other.roster) else other.roster.denied_by(@roster)
   if disputed is some(item) { fail :in_and_out(item) }
 
@@ -250,6 +289,8 @@ pub fn PartialSet.close(edit self) fails Contradiction<T> {
 }
 
 fn settled<T: Key + Copy + Owned>(take roster: Roster<T>, wanted: Limits) -> PartialSet<T> {
+  claim if succeeds { result.roster.keeps_answers_of(old roster) }
+
   claim every members: Set<T> {
     (wanted.has(members.size) and (old roster).allows(members))
       == (succeeds and result.allows(members))
@@ -279,7 +320,7 @@ fn common_sizes<T: Key + Copy + Owned>(a: Limits, b: Limits) -> Limits fails Con
 // of those alike, so it decides either all of them or none.
 fn settle<T: Key + Copy + Owned>(edit roster: Roster<T>, edit limits: Limits) {
   proved require not limits.intersection(roster.sizes()).is_empty()
-  claim roster.is_settled(limits)
+  claim roster.is_settled(limits) and roster.keeps_answers_of(old roster)
 
   claim every members: Set<T> {
     (limits.has(members.size) and roster.allows(members))

@@ -30,6 +30,8 @@ pub fn Roster.has_unlisted(self) -> Answer {
 pub fn Roster.has_doubts(self) -> Bool { @is_open or @possible_count > 0 }
 
 pub fn Roster.items_with(self, wanted: Answer) -> List<T> {
+  claim result.size == @listed.values().count(answer => answer == wanted)
+  claim result.all_distinct(item => item)
   claim every item: T {
     result.has(item) == (@listed.has(item) and @has(item) == wanted)
   }
@@ -92,6 +94,19 @@ pub fn Roster.record(edit self, item: T, answer: Answer) {
   previous = @listed.put(item, answer)
   @certain_count = @certain_count + Int(answer == :yes) - Int(previous == :yes)
   @possible_count = @possible_count + Int(answer == :unknown) - Int(previous == :unknown)
+}
+
+// Gives this answer to those of the items that aren't listed yet.
+pub fn Roster.add_unlisted(edit self, items: [T], answer: Answer) {
+  claim @is_open == old @is_open
+  claim every item: T {
+    @listed.get(item)
+      == ((old @listed).get(item) else if items.has(item) { some(answer) } else { none })
+  }
+
+  for item in items {
+    if not @listed.has(item) { @record(item, answer) }
+  }
 }
 
 pub fn Roster.close(edit self) { @is_open = false }
@@ -167,5 +182,12 @@ pub spec fn Roster.is_combination(
   @has_unlisted() == rule(left.has_unlisted(), right.has_unlisted()) and every item: T {
     @has(item) == rule(left.has(item), right.has(item))
       and @listed.has(item) == (left.listed.has(item) or right.listed.has(item))
+  }
+}
+
+// Every yes and every no of the earlier roster still stands.
+pub spec fn Roster.keeps_answers_of(self, earlier: Roster<T>) -> Bool {
+  every item: T {
+    earlier.has(item) == :unknown or @has(item) == earlier.has(item)
   }
 }

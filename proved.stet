@@ -1,0 +1,47 @@
+// Laws that relate several calls. This file is only here for its proofs, and users can't import it.
+
+import ./partset { PartialSet }
+
+// A yes or a no holds of every set that's allowed.
+pub proof fn size_answers_are_never_wrong(set: PartialSet<Int>, members: Set<Int>) {
+  require set.allows(members)
+  claim set.is_empty() != if members.size == 0 { :no } else { :yes }
+  claim every low: Size {
+    set.has_size(low) != if low <= members.size { :no } else { :yes }
+  }
+
+  claim every low: Size, high: Size {
+    set.has_size(low, high) != if low <= members.size <= high { :no } else { :yes }
+  }
+}
+
+// The other claims are worded in terms of `allows`, so this one says what that means.
+pub proof fn allows_just_what_fits(set: PartialSet<Int>, members: Set<Int>) {
+  spec size_fits = set.sizes().at_least <= members.size <= (set.sizes().at_most else members.size)
+  spec items_fit = every item: Int {
+    set.has(item) != if members.has(item) { :no } else { :yes }
+  }
+
+  claim set.allows(members) == (size_fits and items_fit)
+}
+
+// A closed description never hides a contradiction: it allows a set of each of its sizes.
+pub fn example(set: PartialSet<Int>, size: Size) -> Set<Int> {
+  require not set.is_open(), set.sizes().has(size)
+  claim never panics
+  claim set.allows(result) and result.size == size
+
+  certain = set.certain()
+  Set.of(certain + set.possible()[..size - certain.size])
+}
+
+// An item stays in doubt only while either reply would be accepted.
+pub fn doubt_can_go_either_way(set: PartialSet<Int>, item: Int) -> Bool {
+  require set.has(item) == :unknown
+  claim succeeds and result
+
+  var with_item = copy set, without_item = copy set
+  with_item.include(item)
+  without_item.exclude(item)
+  with_item.has(item) == :yes and without_item.has(item) == :no
+}
