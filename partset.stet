@@ -20,17 +20,18 @@ pub type PartialSet<T: Key + Copy + Owned> { roster: Roster<T>, limits: Limits }
 // Two descriptions are equal if they list the same items, in any order, and allow the same sets.
 pub PartialSet is Equal
 
-// Why no set fits what has been said.
-pub type Contradiction<T: Key + Copy + Owned> =
-  // This item is both certain and excluded.
-  | in_and_out(T)
+// Why no set fits what has been said. It holds no item, since a caller's function couldn't then
+// pass on the contradictions of two item types. `disputed_with` finds the items.
+pub type Contradiction =
+  // An item is both certain and excluded.
+  | in_and_out
   // The set needs at least the first number of members, and can have at most the second.
   | no_size_fits(Size, Size)
 
-pub Contradiction<T: Shown> is Shown {
+pub Contradiction is Shown {
   fn text(self) -> Text {
     match self {
-      :in_and_out(item) => "{item} would have to be both in the set and out of it"
+      :in_and_out => "an item would have to be both in the set and out of it"
       :no_size_fits(fewest, most) =>
         "the size would have to be at least {fewest} and at most {most}"
     }
@@ -46,7 +47,7 @@ pub fn PartialSet.new(
   at_least: Size = 0,
   at_most: Size? = none,
   is_open: Bool = false,
-) -> PartialSet<T> fails Contradiction<T> {
+) -> PartialSet<T> fails Contradiction {
   claim every members: Set<T> {
     fits = certain.all(item => members.has(item))
       and not excluded.any(item => members.has(item))
@@ -58,7 +59,7 @@ pub fn PartialSet.new(
 
   var roster = Roster<T>.new(is_open)
   roster.add_unlisted(certain, :yes)
-  if excluded.first_where(item => roster.has(item) == :yes) is some(item) { fail :in_and_out(item) }
+  if excluded.any(item => roster.has(item) == :yes) { fail :in_and_out }
   roster.add_unlisted(excluded, :no)
   roster.add_unlisted(possible, :unknown)
   settled(roster, Limits { at_least, at_most })
@@ -218,7 +219,7 @@ fn PartialSet.overlap(self, other: PartialSet<T>) -> Overlap {
 }
 
 // Pools two descriptions of the same set.
-pub fn PartialSet.merge(self, other: PartialSet<T>) -> PartialSet<T> fails Contradiction<T> {
+pub fn PartialSet.merge(self, other: PartialSet<T>) -> PartialSet<T> fails Contradiction {
   claim every members: Set<T> {
     (@allows(members) and other.allows(members)) == (succeeds and result.allows(members))
   }
@@ -226,10 +227,17 @@ pub fn PartialSet.merge(self, other: PartialSet<T>) -> PartialSet<T> fails Contr
   claim if succeeds { result.roster.keeps_answers_of(@roster) }
   claim if succeeds { result.roster.keeps_answers_of(other.roster) }
 
-  disputed = @roster.denied_by(other.roster) else other.roster.denied_by(@roster)
-  if disputed is some(item) { fail :in_and_out(item) }
-
+  if not @disputed_with(other).is_empty() { fail :in_and_out }
   settled(@roster.combine(other.roster, more_definite), @limits.intersection(other.limits))
+}
+
+// The items that one description is certain of and the other excludes.
+pub fn PartialSet.disputed_with(self, other: PartialSet<T>) -> List<T> {
+  claim every item: T {
+    result.has(item) == (@has(item) != :unknown and other.has(item) == @has(item).opposite())
+  }
+
+  @roster.denied_by(other.roster) + other.roster.denied_by(@roster)
 }
 
 fn more_definite(a: Answer, b: Answer) -> Answer {
@@ -238,43 +246,43 @@ fn more_definite(a: Answer, b: Answer) -> Answer {
 
 // Each of the next four adds one fact, in amortized constant time. If it fails, nothing changes.
 
-pub fn PartialSet.include(edit self, item: T) fails Contradiction<T> {
+pub fn PartialSet.include(edit self, item: T) fails Contradiction {
   claim if fails { identical(self, old self) }
   claim every members: Set<T> {
     ((old self).allows(members) and members.has(item)) == (succeeds and @allows(members))
   }
 
-  if @has(item) == :no { fail :in_and_out(item) }
+  if @has(item) == :no { fail :in_and_out }
   @roster.record(item, :yes)
   settle(edit @roster, edit @limits)
 }
 
-pub fn PartialSet.exclude(edit self, item: T) fails Contradiction<T> {
+pub fn PartialSet.exclude(edit self, item: T) fails Contradiction {
   claim if fails { identical(self, old self) }
   claim every members: Set<T> {
     ((old self).allows(members) and not members.has(item)) == (succeeds and @allows(members))
   }
 
-  if @has(item) == :yes { fail :in_and_out(item) }
+  if @has(item) == :yes { fail :in_and_out }
   @roster.record(item, :no)
   settle(edit @roster, edit @limits)
 }
 
 // Adds to the limits that the set already has, so a looser one has no effect.
 pub fn PartialSet.limit_size(edit self, at_least: Size = 0, at_most: Size? = none)
-    fails Contradiction<T> {
+    fails Contradiction {
   claim if fails { identical(self, old self) }
   claim every members: Set<T> {
     ((old self).allows(members) and Limits { at_least, at_most }.has(members.size))
       == (succeeds and @allows(members))
   }
 
-  @limits = common_sizes<T>(@limits, Limits { at_least, at_most })
+  @limits = common_sizes(@limits, Limits { at_least, at_most })
   settle(edit @roster, edit @limits)
 }
 
 // Says that the set has no items but those that have been listed.
-pub fn PartialSet.close(edit self) fails Contradiction<T> {
+pub fn PartialSet.close(edit self) fails Contradiction {
   claim if fails { identical(self, old self) }
   claim every members: Set<T> {
     ((old self).allows(members) and members.all(item => (old self).roster.listed.has(item)))
@@ -283,7 +291,7 @@ pub fn PartialSet.close(edit self) fails Contradiction<T> {
     if (old @roster).allows(members) { size_is_bounded(old @roster, members) }
   }
 
-  @limits = common_sizes<T>(@limits, @roster.sizes_if_closed())
+  @limits = common_sizes(@limits, @roster.sizes_if_closed())
   @roster.close()
   settle(edit @roster, edit @limits)
 }
@@ -302,12 +310,12 @@ fn settled<T: Key + Copy + Owned>(take roster: Roster<T>, wanted: Limits) -> Par
     size_is_bounded(roster, members)
   }
 
-  var limits = common_sizes<T>(roster.sizes(), wanted)
+  var limits = common_sizes(roster.sizes(), wanted)
   settle(edit roster, edit limits)
   PartialSet { roster, limits }
 }
 
-fn common_sizes<T: Key + Copy + Owned>(a: Limits, b: Limits) -> Limits fails Contradiction<T> {
+fn common_sizes(a: Limits, b: Limits) -> Limits fails Contradiction {
   common = a.intersection(b)
   if common.at_most is some(most) and most < common.at_least {
     fail :no_size_fits(common.at_least, most)

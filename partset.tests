@@ -31,7 +31,7 @@ test "repeats count once, and certain or excluded outranks possible" {
 }
 
 test "a contradiction says what clashed" {
-  expect Names.new(["Ann"], excluded: ["Ann"]) fails :in_and_out("Ann")
+  expect Names.new(["Ann"], excluded: ["Ann"]) fails :in_and_out
   expect Names.new(["Ann", "Bo"], at_most: 1) fails :no_size_fits(2, 1)
   expect Names.new(["Ann"], ["Bo"], at_least: 3) fails :no_size_fits(3, 2)
   expect Names.new(at_least: 5, at_most: 4, is_open: true) fails :no_size_fits(5, 4)
@@ -63,9 +63,15 @@ test "merging two open sets keeps every name" {
 
 test "incompatible descriptions are a contradiction" {
   ann = Names.new(["Ann"], at_most: 2, is_open: true)
-  expect ann.merge(Names.exactly([])) fails :in_and_out("Ann")
-  expect Names.exactly([]).merge(ann) fails :in_and_out("Ann")
+  expect ann.merge(Names.exactly([])) fails :in_and_out
+  expect Names.exactly([]).merge(ann) fails :in_and_out
   expect ann.merge(Names.new(["Bo", "Cy"], is_open: true)) fails :no_size_fits(3, 2)
+}
+
+test "the items behind a contradiction can be listed" {
+  host = Names.new(["Ann", "Bo"], ["Cy"])
+  rumor = Names.new(["Cy", "Di"], excluded: ["Bo"], is_open: true)
+  expect host.disputed_with(rumor) == ["Bo", "Di"]
 }
 
 test "a merge allows just the sets that fit both" (a: Description, b: Description) {
@@ -193,7 +199,7 @@ test "a comparison is unknown only if it could go either way" (a: Description, b
 }
 
 test "a clash of sizes reads as a sentence" {
-  clash: Contradiction<Text> = :no_size_fits(3, 2)
+  clash: Contradiction = :no_size_fits(3, 2)
   expect "{clash}" == "the size would have to be at least 3 and at most 2"
 }
 
@@ -203,5 +209,14 @@ test "an item can be a record, even one that can't be printed" {
   seat = Seat { row: "A", number: 1 }
   var taken = PartialSet.exactly([seat])
   expect taken.union(PartialSet<Seat>.unknown()).has(seat) == :yes
-  expect taken.exclude(seat) fails :in_and_out(Seat { number: 1, .. })
+  expect taken.exclude(seat) fails :in_and_out
+}
+
+fn has_seat_for(names: [Text], seats: [Seat]) -> Answer {
+  PartialSet.new(possible: seats).has_size(Names.new(names, at_most: 1).sizes().at_least)
+}
+
+test "one function can pass on contradictions about two item types" {
+  expect has_seat_for(["Ann"], []) == :no
+  expect has_seat_for(["Ann", "Bo"], []) fails :no_size_fits(2, 1)
 }

@@ -69,19 +69,9 @@ pub fn Roster.allows(self, members: Set<T>) -> Bool {
     and @listed.all((item, answer) => answer != :yes or members.has(item))
 }
 
-// Finds an item that's certain here and that the other roster excludes.
-pub fn Roster.denied_by(self, other: Roster<T>) -> T? {
-  claim if result is some(item) {
-    @has(item) == :yes and other.has(item) == :no
-  } else {
-    every item: T { @has(item) != :yes or other.has(item) != :no }
-  }
-
-  for item, answer in @listed {
-    if answer == :yes and other.has(item) == :no { return item }
-  }
-
-  none
+// The items that are certain here and that the other roster excludes.
+pub fn Roster.denied_by(self, other: Roster<T>) -> List<T> {
+  @items_with(:yes).filter(item => other.has(item) == :no)
 }
 
 // Lists an item with this answer, in place of any that it had.

@@ -3,7 +3,7 @@ import partset { PartialSet }
 
 const count = 1_000_000
 
-fn timed(label: Str, work: fn() -> Text fails partset.Contradiction<Int>) {
+fn timed(label: Str, work: fn() -> Text fails partset.Contradiction) {
   start = Clock.monotonic()
   outcome = work()
   Console.print("{label}: {outcome}, in {(Clock.monotonic() - start).ms()} ms")

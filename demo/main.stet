@@ -36,5 +36,5 @@ fn main() {
   show("Dinner, after three replies", dinner)
   Console.print("Is Hal coming? {dinner.has("Hal")}")
 
-  dinner.include("Hal") catch contradiction { Console.print("Too late: {contradiction}") }
+  dinner.include("Hal") catch contradiction { Console.print("Hal is too late: {contradiction}") }
 }

@@ -19,7 +19,7 @@ test "the table fills up before Hal replies" {
     Dinner, after three replies (exactly 6)
       certain: Ann, Bo, Cy, Di, Ed, Flo
     Is Hal coming? no
-    Too late: Hal would have to be both in the set and out of it
+    Hal is too late: an item would have to be both in the set and out of it
 
     """
 }
