@@ -9,6 +9,7 @@ import ./answer as answers
 import ./limits as size_limits
 import ./overlap as overlaps { Overlap }
 import ./roster { Roster, size_is_bounded }
+import ./set_algebra { is_difference, is_intersection, is_union, size_of_result }
 
 pub type Answer = answers.Answer
 pub type Limits = size_limits.Limits
@@ -157,12 +158,11 @@ fn is_within(sizes: Limits, at_least: Size, at_most: Size?) -> Answer {
 // operands could produce. The operands are taken to be independent of each other.
 
 pub fn PartialSet.union(self, other: PartialSet<T>) -> PartialSet<T> {
-  claim every x: Set<T>, y: Set<T> {
-    if @allows(x) and other.allows(y) { result.allows(x.union(y)) }
+  claim every x: Set<T>, y: Set<T>, z: Set<T> {
+    if @allows(x) and other.allows(y) and is_union(z, x, y) { result.allows(z) }
   } by {
-    prove x.union(y).size == x.size + y.size - x.count(item => y.has(item))
-    prove result.limits.has(x.union(y).size)
-    prove result.roster.allows(x.union(y))
+    size_of_result(z, x, y)
+    prove result.roster.allows(z)
   }
 
   roster = @roster.combine(other.roster, Answer.either)
@@ -172,12 +172,11 @@ pub fn PartialSet.union(self, other: PartialSet<T>) -> PartialSet<T> {
 }
 
 pub fn PartialSet.intersection(self, other: PartialSet<T>) -> PartialSet<T> {
-  claim every x: Set<T>, y: Set<T> {
-    if @allows(x) and other.allows(y) { result.allows(x.intersection(y)) }
+  claim every x: Set<T>, y: Set<T>, z: Set<T> {
+    if @allows(x) and other.allows(y) and is_intersection(z, x, y) { result.allows(z) }
   } by {
-    prove x.intersection(y).size == x.count(item => y.has(item))
-    prove result.limits.has(x.intersection(y).size)
-    prove result.roster.allows(x.intersection(y))
+    size_of_result(z, x, y)
+    prove result.roster.allows(z)
   }
 
   roster = @roster.combine(other.roster, Answer.both)
@@ -187,12 +186,11 @@ pub fn PartialSet.intersection(self, other: PartialSet<T>) -> PartialSet<T> {
 }
 
 pub fn PartialSet.difference(self, other: PartialSet<T>) -> PartialSet<T> {
-  claim every x: Set<T>, y: Set<T> {
-    if @allows(x) and other.allows(y) { result.allows(x.difference(y)) }
+  claim every x: Set<T>, y: Set<T>, z: Set<T> {
+    if @allows(x) and other.allows(y) and is_difference(z, x, y) { result.allows(z) }
   } by {
-    prove x.difference(y).size == x.size - x.count(item => y.has(item))
-    prove result.limits.has(x.difference(y).size)
-    prove result.roster.allows(x.difference(y))
+    size_of_result(z, x, y)
+    prove result.roster.allows(z)
   }
 
   roster = @roster.combine(other.roster, Answer.but_not)

@@ -29,6 +29,8 @@ proof fn split_by_other<T: Key + Copy + Owned>(items: [T], left: Roster<T>, righ
 }
 
 pub spec fn Overlap.has_choices(self) -> Bool {
+  opaque
+
   @left.has_choice(@both_doubtful) and @right.has_choice(@both_doubtful)
 }
 

@@ -25,6 +25,8 @@ spec fn supply<T: Key + Copy + Owned>(
 }
 
 pub spec fn Overlap.counts<T: Key + Copy + Owned>(self, left: Roster<T>, right: Roster<T>) -> Bool {
+  opaque
+
   @both_certain == supply(left, right, :yes, :yes)
     and @both_doubtful == supply(left, right, :unknown, :unknown)
     and @left.certain_alone == supply(left, right, :yes, :no)

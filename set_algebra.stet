@@ -1,0 +1,36 @@
+// What union, intersection and difference mean for fully known sets. Only claims use this.
+
+import ./roster { size_is_count }
+
+pub spec fn is_union<T: Key + Copy + Owned>(z: Set<T>, x: Set<T>, y: Set<T>) -> Bool {
+  every item: T { z.has(item) == (x.has(item) or y.has(item)) }
+}
+
+pub spec fn is_intersection<T: Key + Copy + Owned>(z: Set<T>, x: Set<T>, y: Set<T>) -> Bool {
+  every item: T { z.has(item) == (x.has(item) and y.has(item)) }
+}
+
+pub spec fn is_difference<T: Key + Copy + Owned>(z: Set<T>, x: Set<T>, y: Set<T>) -> Bool {
+  every item: T { z.has(item) == (x.has(item) and not y.has(item)) }
+}
+
+pub proof fn size_of_result<T: Key + Copy + Owned>(z: Set<T>, x: Set<T>, y: Set<T>) {
+  spec common = x.count(item => y.has(item))
+  claim if is_union(z, x, y) { z.size == x.size + y.size - common } by {
+    size_is_count(x.keys(), z.keys(), item => x.has(item))
+    size_is_count(y.keys(), z.keys(), item => y.has(item))
+    size_is_count(
+      x.keys().filter(item => y.has(item)),
+      z.keys(),
+      item => x.has(item) and y.has(item),
+    )
+  }
+
+  claim if is_intersection(z, x, y) { z.size == common } by {
+    size_is_count(z.keys(), x.keys(), item => y.has(item))
+  }
+
+  claim if is_difference(z, x, y) { z.size == x.size - common } by {
+    size_is_count(z.keys(), x.keys(), item => not y.has(item))
+  }
+}
