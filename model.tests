@@ -129,3 +129,24 @@ pub fn compare(left: [Int], right: [Int], holds: fn(Int, Int) -> Bool) -> Answer
   must_hold = left.all(x => right.all(y => holds(x, y)))
   if must_hold { :yes } else if can_hold { :unknown } else { :no }
 }
+
+// Every satisfiable description of up to three items, leaving out those that allow the same worlds
+// as an earlier one.
+pub fn small_descriptions() -> List<Description> {
+  var found = List<Description>(), seen = Set<List<Int>>()
+  limits: List<Limit?> = [none, 0, 1, 2, 3]
+  for code in 0..64 {
+    mentions = [Mention.all[code % 4], Mention.all[code / 4 % 4], Mention.all[code / 16], :excluded]
+    for is_open in [false, true] {
+      for at_least in 0..=3 {
+        for at_most in limits {
+          description = Description { mentions, at_least, at_most, is_open }
+          worlds = description.worlds()
+          if not worlds.is_empty() and seen.add(worlds) { found.push(description) }
+        }
+      }
+    }
+  }
+
+  found
+}

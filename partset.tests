@@ -1,6 +1,6 @@
 import ./model {
   Description, Item, Limit, compare, expect_exactly, expect_summary, is_in, results, size_of,
-  verdict,
+  small_descriptions, verdict,
 }
 
 type Names = PartialSet<Text>
@@ -74,12 +74,16 @@ test "the items behind a contradiction can be listed" {
   expect host.disputed_with(rumor) == ["Bo", "Di"]
 }
 
-test "a merge allows just the sets that fit both" (a: Description, b: Description) {
+fn check_merge(a: Description, b: Description) {
   left = a.build() else return
   right = b.build() else return
   merged: PartialSet<Int>? = left.merge(right) catch _ { none }
   right_worlds = Set.of(b.worlds())
   expect_exactly(merged, a.worlds().filter(world => right_worlds.has(world)))
+}
+
+test "a merge allows just the sets that fit both" (a: Description, b: Description) {
+  check_merge(a, b)
 }
 
 test "merging again, or the other way round, adds nothing" (a: Description, b: Description) {
@@ -153,12 +157,16 @@ test "the largest limits don't overflow" {
   expect Names.unknown().difference(huge).sizes() == Limits { at_least: 0, at_most: none }
 }
 
-test "an operation's result is as narrow as it can truthfully be" (a: Description, b: Description) {
+fn check_operations(a: Description, b: Description) {
   left = a.build() else return
   right = b.build() else return
   expect_summary(left.union(right), results(a.worlds(), b.worlds(), (x, y) => x | y))
   expect_summary(left.intersection(right), results(a.worlds(), b.worlds(), (x, y) => x & y))
   expect_summary(left.difference(right), results(a.worlds(), b.worlds(), (x, y) => x & ~y))
+}
+
+test "an operation's result is as narrow as it can truthfully be" (a: Description, b: Description) {
+  check_operations(a, b)
 }
 
 test "questions are answered yes, no or unknown" {
@@ -190,12 +198,31 @@ test "a question about size is unknown only if it could go either way" (
   expect set.is_fully_known() == (sizes.size == 1)
 }
 
-test "a comparison is unknown only if it could go either way" (a: Description, b: Description) {
+fn check_comparisons(a: Description, b: Description) {
   left = a.build() else return
   right = b.build() else return
   expect left.is_subset_of(right) == compare(a.worlds(), b.worlds(), (x, y) => x & ~y == 0)
   expect left.overlaps(right) == compare(a.worlds(), b.worlds(), (x, y) => x & y != 0)
   expect left.is_same_as(right) == compare(a.worlds(), b.worlds(), (x, y) => x == y)
+}
+
+test "a comparison is unknown only if it could go either way" (a: Description, b: Description) {
+  check_comparisons(a, b)
+}
+
+test "every pair of small descriptions agrees with the model" {
+  set_time_limit(120s)
+  descriptions = small_descriptions()
+
+  // Renaming the items changes nothing, so one order of the left side's answers is enough.
+  for a in descriptions {
+    left = a.build() else panic("the model can satisfy it")
+    if not [0, 1, 2].map(item => Int(left.has(item))).is_sorted() { continue }
+    for b in descriptions {
+      check_operations(a, b)
+      check_comparisons(a, b)
+    }
+  }
 }
 
 test "a clash of sizes reads as a sentence" {
