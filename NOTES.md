@@ -10,3 +10,13 @@
 3. Merging neither loses knowledge nor invents it: the result allows just the sets that both descriptions allow.
 4. A contradiction is reported exactly when no set fits, and a fact that's refused changes nothing.
 5. A yes or a no is never wrong, and "unknown" means that it could still go either way.
+
+## Other rules
+- Every set is finite, even an open one with no upper limit.
+- A set is closed unless it's described as open. An open one closes when its certain members reach its upper limit.
+- An item that's repeated counts once. One that's certain or excluded stays so if it's also given as possible.
+- A result lists every item that either operand listed, the left one's first. `excluded()` gives only listed items, though a closed set excludes all others too.
+- `new` lists the certain items, then the excluded, and then the possible. An item keeps its place when it's decided.
+- `sizes()` gives the limits as the members have narrowed them, and `limit_size` never widens them.
+- If an operation's upper limit would pass 2^56, the result has none, and a lower limit stops at 2^56.
+- `==` compares descriptions, including which items they list. `is_same_as` asks about the sets themselves.
