@@ -162,7 +162,6 @@ pub fn PartialSet.union(self, other: PartialSet<T>) -> PartialSet<T> {
     if @allows(x) and other.allows(y) and is_union(z, x, y) { result.allows(z) }
   } by {
     size_of_result(z, x, y)
-    prove result.roster.allows(z)
   }
 
   roster = @roster.combine(other.roster, Answer.either)
@@ -176,7 +175,6 @@ pub fn PartialSet.intersection(self, other: PartialSet<T>) -> PartialSet<T> {
     if @allows(x) and other.allows(y) and is_intersection(z, x, y) { result.allows(z) }
   } by {
     size_of_result(z, x, y)
-    prove result.roster.allows(z)
   }
 
   roster = @roster.combine(other.roster, Answer.both)
@@ -190,7 +188,6 @@ pub fn PartialSet.difference(self, other: PartialSet<T>) -> PartialSet<T> {
     if @allows(x) and other.allows(y) and is_difference(z, x, y) { result.allows(z) }
   } by {
     size_of_result(z, x, y)
-    prove result.roster.allows(z)
   }
 
   roster = @roster.combine(other.roster, Answer.but_not)
