@@ -45,7 +45,7 @@ An item can be of any type that can be copied and kept as a Map's key. A descrip
 
 `new`, `merge` and the calls that add a fact fail with a `Contradiction` if no set fits. It's `:in_and_out` if an item is both certain and excluded, and `a.disputed_with(b)` lists those items for a merge. Otherwise it's `:no_size_fits(at_least, at_most)`.
 
-Adding a fact and asking about one set take constant time, amortized. The calls that take two sets, or take or give a list, are linear. bench/main.stet times them: a union of two sets of a million items takes about a third of a second.
+Adding a fact and asking about one set take constant time, amortized. The calls that take two sets, or take or give a list, are linear. bench/main.stet times them: a union of two sets of a million items takes about half a second.
 
 ## What a description can't know
 - **Operands are independent.** `a.difference(a)` is about two sets that fit `a`, so it isn't known to be empty.
