@@ -2,7 +2,7 @@
 // Items are small numbers, and a *world* is a set of them with one bit for each.
 
 import ./answer { Answer }
-import ./partset { Limits, PartialSet }
+import ./partset { Contradiction, Limits, PartialSet }
 
 // Descriptions only list the first four items. The others are *strangers*, which stand in for the
 // endless supply of unlisted ones. Two limited sets can't have more than eight between them, and an
@@ -69,8 +69,8 @@ pub fn Description.listed(self) -> Int {
   numbers_below(listed_count).sum(item => if @mentions[item] == :unlisted { 0 } else { 1 << item })
 }
 
-// The real package's version of this description, or none if it reports a contradiction.
-pub fn Description.build(self) -> PartialSet<Int>? {
+// The real package's version of this description.
+pub fn Description.describe(self) -> PartialSet<Int> {
   PartialSet<Int>.new(
     @items(:certain),
     @items(:possible),
@@ -78,9 +78,44 @@ pub fn Description.build(self) -> PartialSet<Int>? {
     @at_least,
     @at_most.map(most => Size(most)),
     @is_open,
-  ) catch _ {
-    return none
+  )
+}
+
+// The same, or none if the package reports a contradiction.
+pub fn Description.build(self) -> PartialSet<Int>? {
+  @describe() catch _ { none }
+}
+
+// The worlds that would fit if the description had no limits on size.
+pub fn Description.worlds_of_any_size(self) -> List<Int> {
+  Description { ..self, at_least: 0, at_most: none }.worlds()
+}
+
+// The worlds that have every item that all of these have, and no item that none of them has.
+pub fn between(worlds: [Int]) -> List<Int> {
+  var in_all = -1, in_any = 0
+  for world in worlds {
+    in_all &= world
+    in_any |= world
   }
+
+  all_worlds.filter(world => world & in_all == in_all and world & in_any == world)
+}
+
+// The clash between the highest of some lower limits and the lowest of some upper ones.
+pub fn size_clash(lower: [Int], upper: [Int]) -> Contradiction {
+  fewest = lower.max() else panic("a clash needs a lower limit")
+  most = upper.min() else panic("a clash needs an upper limit")
+  :no_size_fits(fewest, most)
+}
+
+pub fn smallest(worlds: [Int]) -> Int { worlds.map(size_of).min() else panic("there's no world") }
+pub fn largest(worlds: [Int]) -> Int { worlds.map(size_of).max() else panic("there's no world") }
+
+// The contradiction that a call reports, if any.
+pub fn refusal(call: fn() fails Contradiction) -> Contradiction? {
+  call() catch contradiction { return contradiction }
+  none
 }
 
 // The honest answer to a question, given how it comes out in each case that's possible.

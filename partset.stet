@@ -58,6 +58,9 @@ pub fn PartialSet.new(
     fits == (succeeds and result.allows(members))
   }
 
+  claim (fails :in_and_out) == certain.any(item => excluded.has(item))
+  claim if fails :no_size_fits(fewest, most) { at_least <= fewest and most < fewest }
+
   var roster = Roster<T>.new(is_open)
   roster.add_unlisted(certain, :yes)
   if excluded.any(item => roster.has(item) == :yes) { fail :in_and_out }
@@ -221,6 +224,8 @@ pub fn PartialSet.merge(self, other: PartialSet<T>) -> PartialSet<T> fails Contr
 
   claim if succeeds { result.roster.keeps_answers_of(@roster) }
   claim if succeeds { result.roster.keeps_answers_of(other.roster) }
+  claim (fails :in_and_out) == not @disputed_with(other).is_empty()
+  claim if fails :no_size_fits(fewest, most) { most < fewest }
 
   if not @disputed_with(other).is_empty() { fail :in_and_out }
   settled(@roster.combine(other.roster, more_definite), @limits.intersection(other.limits))
@@ -242,7 +247,7 @@ fn more_definite(a: Answer, b: Answer) -> Answer {
 // Each of the next four adds one fact, in amortized constant time. If it fails, nothing changes.
 
 pub fn PartialSet.include(edit self, item: T) fails Contradiction {
-  claim if fails { identical(self, old self) }
+  claim if fails { fails :in_and_out and identical(self, old self) }
   claim every members: Set<T> {
     ((old self).allows(members) and members.has(item)) == (succeeds and @allows(members))
   }
@@ -253,7 +258,7 @@ pub fn PartialSet.include(edit self, item: T) fails Contradiction {
 }
 
 pub fn PartialSet.exclude(edit self, item: T) fails Contradiction {
-  claim if fails { identical(self, old self) }
+  claim if fails { fails :in_and_out and identical(self, old self) }
   claim every members: Set<T> {
     ((old self).allows(members) and not members.has(item)) == (succeeds and @allows(members))
   }
@@ -272,6 +277,12 @@ pub fn PartialSet.limit_size(edit self, at_least: Size = 0, at_most: Size? = non
       == (succeeds and @allows(members))
   }
 
+  claim if fails {
+    fails :no_size_fits(fewest, most)
+      and fewest == max(@limits.at_least, at_least)
+      and most == min(@limits.at_most else fewest, at_most else fewest)
+  }
+
   @limits = common_sizes(@limits, Limits { at_least, at_most })
   settle(edit @roster, edit @limits)
 }
@@ -284,6 +295,12 @@ pub fn PartialSet.close(edit self) fails Contradiction {
       == (succeeds and @allows(members))
   } by {
     if (old @roster).allows(members) { size_is_bounded(old @roster, members) }
+  }
+
+  claim if fails {
+    fails :no_size_fits(fewest, most)
+      and fewest == @limits.at_least
+      and most == @certain().size + @possible().size
   }
 
   @limits = common_sizes(@limits, @roster.sizes_if_closed())

@@ -1,6 +1,6 @@
 import ./model {
-  Description, Item, Limit, compare, expect_exactly, expect_summary, is_in, results, size_of,
-  small_descriptions, verdict,
+  Description, Item, Limit, between, compare, expect_exactly, expect_summary, is_in, largest,
+  refusal, results, size_clash, size_of, small_descriptions, smallest, verdict,
 }
 
 type Names = PartialSet<Text>
@@ -37,6 +37,16 @@ test "a contradiction says what clashed" {
   expect Names.new(at_least: 5, at_most: 4, is_open: true) fails :no_size_fits(5, 4)
 }
 
+test "a fact that's refused says what clashed" {
+  var party = Names.new(["Ann", "Bo"], ["Cy"], ["Di"], at_least: 4, at_most: 6, is_open: true)
+  expect party.include("Di") fails :in_and_out
+  expect party.exclude("Ann") fails :in_and_out
+  expect party.limit_size(at_least: 7) fails :no_size_fits(7, 6)
+  expect party.limit_size(at_most: 1) fails :no_size_fits(4, 1)
+  expect party.limit_size(at_least: 6, at_most: 5) fails :no_size_fits(6, 5)
+  expect party.close() fails :no_size_fits(4, 3)
+}
+
 test "a set may be fully known, or not known at all" {
   expect Names.exactly(["Ann", "Ann"]).sizes() == Limits { at_least: 1, at_most: 1 }
   expect Names.exactly([]).has("Ann") == :no
@@ -46,6 +56,13 @@ test "a set may be fully known, or not known at all" {
 
 test "a description allows just the sets that fit it" (description: Description) {
   expect_exactly(description.build(), description.worlds())
+  if description.worlds().is_empty() {
+    by_items = description.worlds_of_any_size()
+    expect refusal(() => { _ = description.describe() }) == size_clash(
+      [description.at_least, smallest(by_items)],
+      [description.at_most else largest(by_items), largest(by_items)],
+    )
+  }
 }
 
 test "merging can settle what neither description did" {
@@ -80,6 +97,20 @@ fn check_merge(a: Description, b: Description) {
   merged: PartialSet<Int>? = left.merge(right) catch _ { none }
   right_worlds = Set.of(b.worlds())
   expect_exactly(merged, a.worlds().filter(world => right_worlds.has(world)))
+  if merged is none {
+    expect refusal(() => { _ = left.merge(right) }) == merge_clash(a.worlds(), b.worlds())
+  }
+}
+
+// Why two lists have no world in common.
+fn merge_clash(left: [Int], right: [Int]) -> Contradiction {
+  right_by_items = Set.of(between(right))
+  by_items = between(left).filter(world => right_by_items.has(world))
+  if by_items.is_empty() { return :in_and_out }
+  size_clash(
+    [smallest(left), smallest(right), smallest(by_items)],
+    [largest(left), largest(right), largest(by_items)],
+  )
 }
 
 test "a merge allows just the sets that fit both" (a: Description, b: Description) {
@@ -118,7 +149,12 @@ test "each fact rules out just the sets that it's false of" (start: Description,
     })
 
     if remaining.is_empty() {
-      expect learn(edit set, fact) fails _
+      expect refusal(() => learn(edit set, fact)) == match fact {
+        :include(_) | :exclude(_) => :in_and_out
+        :at_least(size) => :no_size_fits(size, largest(worlds))
+        :at_most(size) => :no_size_fits(smallest(worlds), size)
+        :close => :no_size_fits(smallest(worlds), largest(worlds.map(world => world & listed)))
+      }
     } else {
       learn(edit set, fact)
       worlds = remaining
