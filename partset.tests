@@ -205,6 +205,65 @@ test "an operation's result is as narrow as it can truthfully be" (a: Descriptio
   check_operations(a, b)
 }
 
+test "a result lists the left operand's items first" {
+  left = Names.new(["Di"], ["Bo", "Flo"], ["Hal"], is_open: true)
+  right = Names.new(["Cy"], ["Ann", "Bo"], ["Ed", "Hal"], is_open: true)
+  expect left.union(right).certain() == ["Di", "Cy"]
+  expect left.union(right).possible() == ["Bo", "Flo", "Ed", "Ann"]
+  expect left.intersection(right).excluded() == ["Hal", "Ed"]
+  expect left.difference(right).possible() == ["Di", "Bo", "Flo", "Ed", "Ann"]
+  expect left.merge(right).possible() == ["Bo", "Flo", "Ann"]
+}
+
+// Expects the set to list just these items, each in the place where it first appears.
+fn expect_order(set: PartialSet<Int>, items: [Int]) {
+  var order = List<Int>()
+  for item in items { order.push_unique(item) }
+  expect set.certain() == order.filter(item => set.has(item) == :yes)
+  expect set.possible() == order.filter(item => set.has(item) == :unknown)
+  expect set.excluded() == order.filter(item => set.has(item) == :no)
+}
+
+// Unlike the model's descriptions, these have items in any order, and with repeats.
+data Lists { certain: List<Int>, possible: List<Int>, excluded: List<Int>, is_open: Bool }
+
+fn Lists.truly_excluded(self) -> List<Int> { @excluded.filter(item => not @certain.has(item)) }
+
+fn Lists.build(self) -> PartialSet<Int> {
+  PartialSet<Int>.new(@certain, @possible, @truly_excluded(), is_open: @is_open)
+}
+
+fn Lists.order(self) -> List<Int> { @certain + @truly_excluded() + @possible }
+
+test "every result lists the items of both operands, in order" (a: Lists, b: Lists) {
+  left = a.build()
+  right = b.build()
+  order = a.order() + b.order()
+  expect_order(left.union(right), order)
+  expect_order(left.intersection(right), order)
+  expect_order(left.difference(right), order)
+  merged = left.merge(right) catch :in_and_out { return }
+  expect_order(merged, order)
+}
+
+test "an item keeps its place as facts are added" (start: Lists, facts: [Fact]) {
+  var set = start.build(), order = start.order()
+  expect_order(set, order)
+  for fact in facts {
+    is_accepted = refusal(() => learn(edit set, fact)) is none
+    if is_accepted and fact is :include(item) | :exclude(item) { order.push(item) }
+    expect_order(set, order)
+  }
+}
+
+test "items that a size limit decides keep their places" {
+  var full = Names.new(["Cy"], ["Di", "Ann"], ["Bo"]), needed = copy full
+  full.limit_size(at_most: 1)
+  needed.limit_size(at_least: 3)
+  expect full.excluded() == ["Bo", "Di", "Ann"] and needed.certain() == ["Cy", "Di", "Ann"]
+  expect Names.exactly(["Cy", "Ann", "Cy", "Bo"]).certain() == ["Cy", "Ann", "Bo"]
+}
+
 test "questions are answered yes, no or unknown" {
   party = Names.new(["Ann"], ["Bo", "Cy"])
   expect party.is_empty() == :no and Names.exactly([]).is_empty() == :yes
