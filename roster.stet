@@ -101,9 +101,14 @@ pub fn Roster.add_unlisted(edit self, items: [T], answer: Answer) {
 
 pub fn Roster.close(edit self) { @is_open = false }
 
+// The next two visit every listed item. Each needs a doubt and leaves none, so a set pays for one
+// of them only once, which keeps adding a fact to constant time, amortized.
+
 // Makes every listed item that's in doubt certain.
 pub fn Roster.include_possible(edit self) {
   require not @is_open
+  proved require @has_doubts()
+  claim not @has_doubts()
   claim every item: T {
     @has(item) == if (old self).has(item) == :no { :no } else { :yes }
   }
@@ -118,6 +123,8 @@ pub fn Roster.include_possible(edit self) {
 
 // Excludes every item that's in doubt, whether it's listed or not.
 pub fn Roster.exclude_doubtful(edit self) {
+  proved require @has_doubts()
+  claim not @has_doubts()
   claim every item: T {
     @has(item) == if (old self).has(item) == :yes { :yes } else { :no }
   }

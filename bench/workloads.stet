@@ -1,0 +1,54 @@
+// Workloads whose cost should be linear in `count`. test/growth.sh checks that it is.
+import partset { PartialSet }
+
+fn numbers(first: Int, count: Size) -> List<Int> { List.filled_by(count, n => first + n) }
+
+// Adds every kind of fact, and asks every constant-time question, about each item. The limits
+// decide the doubtful items halfway through, so the rest of the facts are about a fully known set.
+pub fn replies(count: Size, are_accepting: Bool) -> Bool {
+  half = count / 2
+  var set = PartialSet.new(possible: numbers(0, count), at_least: half, at_most: half)
+  for item in 0..count {
+    if (item < half) == are_accepting { set.include(item) } else { set.exclude(item) }
+    set.limit_size(at_most: count)
+    set.close()
+    if not is_consistent(set, item) { return false }
+  }
+
+  set.is_fully_known()
+}
+
+// Lists one new item after another in an open set, and has a fact refused for each.
+pub fn strangers(count: Size) -> Bool {
+  var set = PartialSet<Int>.unknown()
+  for item in 0..count {
+    set.include(item)
+    set.exclude(-1 - item)
+    set.exclude(item) catch _ {}
+    set.limit_size(at_most: 0) catch _ {}
+    if not is_consistent(set, item) { return false }
+  }
+
+  set.certain().size == count
+}
+
+fn is_consistent(set: PartialSet<Int>, decided: Int) -> Bool {
+  set.has(decided) != :unknown
+    and set.is_empty() == :no
+    and set.has_size(set.sizes().at_least) == :yes
+    and not (set.is_open() and set.is_fully_known())
+}
+
+// Makes each call that takes two sets, or takes or gives a list.
+pub fn whole_sets(count: Size) -> Bool {
+  left = PartialSet.new(numbers(0, count), numbers(count, count), numbers(-count, count))
+  right = PartialSet.new(possible: numbers(count, 2 * count), is_open: true)
+  left.union(right).possible().size == 3 * count
+    and left.intersection(right).excluded().size == 2 * count
+    and left.difference(right).certain().is_empty()
+    and left.merge(right).allows(Set.of(numbers(0, count)))
+    and left.disputed_with(PartialSet.exactly(numbers(-count, count))).size == 2 * count
+    and left.is_subset_of(right) == :unknown
+    and left.overlaps(right) == :unknown
+    and left.is_same_as(right) == :unknown
+}

@@ -1,0 +1,20 @@
+#!/bin/sh
+# Checks README.md's promises about time: with eight times the items, each workload may do at most
+# ten times the work. stet counts the work, so the machine's speed plays no part.
+set -eu
+
+expect_linear() {
+  report=$(stet eval bench/workloads.stet --cost "count = each(500, 4000); $1")
+  echo "$report"
+  echo "$report" | awk '
+    /=> true \(all 2 cases\)$/ { is_right = 1 }
+    /cost for 500:/ { small = $4 }
+    /cost for 4000:/ { large = $4 }
+    END { exit !(is_right && small > 0 && large > small && large <= 10 * small) }
+  ' || { echo "FAILED: $1 gave a wrong answer, or isn't linear"; exit 1; }
+}
+
+expect_linear 'replies(count, are_accepting: true)'
+expect_linear 'replies(count, are_accepting: false)'
+expect_linear 'strangers(count)'
+expect_linear 'whole_sets(count)'
