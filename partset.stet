@@ -112,6 +112,8 @@ pub fn PartialSet.is_fully_known(self) -> Bool {
     every item: T { @has(item) != :unknown }
   }
 
+  claim result == (not @is_open() and @possible().is_empty())
+
   not @roster.has_doubts()
 }
 

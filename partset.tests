@@ -124,6 +124,30 @@ test "merging again, or the other way round, adds nothing" (a: Description, b: D
   expect right.merge(left) == merged and merged.merge(left) == merged
 }
 
+fn check_equality(a: Description, b: Description) {
+  left = a.build() else return
+  right = b.build() else return
+  expect (left == right) == (a.listed() == b.listed() and a.worlds() == b.worlds())
+}
+
+test "descriptions are equal just if they list the same items and allow the same sets" (
+  a: Description,
+  b: Description,
+) {
+  // Two descriptions that differ in only one way are the likeliest to be confused.
+  check_equality(a, Description { ..a, mentions: b.mentions })
+  check_equality(a, Description { ..a, at_least: b.at_least })
+  check_equality(a, Description { ..a, at_most: b.at_most })
+  check_equality(a, Description { ..a, is_open: b.is_open })
+}
+
+test "equality ignores the order of the items, but not which are listed" {
+  pair = Names.exactly(["Ann", "Bo"])
+  without_cy = Names.new(["Ann", "Bo"], excluded: ["Cy"])
+  expect pair == Names.exactly(["Bo", "Ann"])
+  expect pair != without_cy and pair.is_same_as(without_cy) == :yes
+}
+
 type Fact = include(Item) | exclude(Item) | at_least(Limit) | at_most(Limit) | close
 
 fn learn(edit set: PartialSet<Int>, fact: Fact) {
@@ -318,6 +342,12 @@ test "every pair of small descriptions agrees with the model" {
       check_comparisons(a, b)
     }
   }
+}
+
+test "over a small type, an open set may stay unknown where a closed one decides" {
+  open = PartialSet<Bool>.new(at_least: 2, is_open: true)
+  expect open.has(true) == :unknown and open.allows(Set.of([true, false]))
+  expect PartialSet.new(possible: [true, false], at_least: 2).has(true) == :yes
 }
 
 test "a clash of sizes reads as a sentence" {

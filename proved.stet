@@ -1,6 +1,6 @@
 // Laws that relate several calls. This file is only here for its proofs, and users can't import it.
 
-import ./partset { PartialSet }
+import ./partset { Answer, PartialSet }
 
 // A yes or a no holds of every set that's allowed.
 pub proof fn size_answers_are_never_wrong(set: PartialSet<Int>, members: Set<Int>) {
@@ -23,6 +23,26 @@ pub proof fn allows_just_what_fits(set: PartialSet<Int>, members: Set<Int>) {
   }
 
   claim set.allows(members) == (size_fits and items_fit)
+}
+
+// The three lists say what `has` does, once for each item, and `is_open` speaks for all the others.
+pub proof fn lists_agree_with_has(set: PartialSet<Int>, item: Int) {
+  claim (set.certain() + set.possible() + set.excluded()).all_distinct(each => each)
+  claim set.has(item)
+    == if set.certain().has(item) {
+      :yes
+    } else if set.excluded().has(item) {
+      :no
+    } else if set.possible().has(item) or set.is_open() {
+      :unknown
+    } else {
+      :no
+    }
+}
+
+// The claims about questions are worded in terms of `Answer.allows`, so this says what that means.
+pub proof fn only_unknown_allows_both(answer: Answer) {
+  claim answer.allows(true) == (answer != :no) and answer.allows(false) == (answer != :yes)
 }
 
 // A closed description never hides a contradiction: it allows a set of each of its sizes.
