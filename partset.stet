@@ -15,7 +15,7 @@ pub type Answer = answers.Answer
 pub type Limits = size_limits.Limits
 
 // A description of one finite set. It *allows* each set that the real one could turn out to be.
-pub type PartialSet<T: Key + Copy + Owned> { roster: Roster<T>, limits: Limits }
+pub type PartialSet<T: Key + Copy + Owned> { internal readonly roster: Roster<T>, limits: Limits }
   claim @roster.is_settled(@limits)
 
 // Two descriptions are equal if they list the same items, in any order, and allow the same sets.

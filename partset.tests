@@ -85,6 +85,15 @@ test "incompatible descriptions are a contradiction" {
   expect ann.merge(Names.new(["Bo", "Cy"], is_open: true)) fails :no_size_fits(3, 2)
 }
 
+test "open descriptions are incompatible just if their limits are, however large" {
+  huge = Names.new(excluded: ["Ann"], at_least: 9_000_000_000, is_open: true)
+  expect huge.merge(Names.new(at_most: 9_000_000_000, is_open: true))
+      .has_size(9_000_000_000, 9_000_000_000)
+    == :yes
+  expect huge.merge(Names.new(at_most: 5, is_open: true)) fails :no_size_fits(9_000_000_000, 5)
+  expect huge.merge(Names.new(possible: ["Ann", "Bo"])) fails :no_size_fits(9_000_000_000, 1)
+}
+
 test "the items behind a contradiction can be listed" {
   host = Names.new(["Ann", "Bo"], ["Cy"])
   rumor = Names.new(["Cy", "Di"], excluded: ["Bo"], is_open: true)

@@ -1,5 +1,6 @@
 // Laws that relate several calls. This file is only here for its proofs, and users can't import it.
 
+import ./examples { example_of_size }
 import ./partset { Answer, PartialSet }
 
 // A yes or a no holds of every set that's allowed.
@@ -64,4 +65,36 @@ pub fn doubt_can_go_either_way(set: PartialSet<Int>, item: Int) -> Bool {
   with_item.include(item)
   without_item.exclude(item)
   with_item.has(item) == :yes and without_item.has(item) == :no
+}
+
+// The same as `allows`, for a set of any size. A limit can be far more than a real Set holds.
+spec fn fits(set: PartialSet<Int>, members: SpecSet<Int>) -> Bool {
+  set.sizes().spans(members.size()) and every item: Int { set.has(item).allows(members.has(item)) }
+}
+
+pub proof fn fits_means_allows(set: PartialSet<Int>, members: Set<Int>) {
+  claim fits(set, SpecSet.of(members.keys())) == set.allows(members)
+}
+
+// No description hides a contradiction, even if it's open: a set of each of its sizes fits it.
+pub proof fn every_size_can_be_met(set: PartialSet<Int>, size: Size) {
+  claim set.sizes().spans(set.sizes().at_least)
+  claim set.sizes().spans(size)
+      == any members: SpecSet<Int> { fits(set, members) and members.size() == size } by {
+    if set.sizes().spans(size) {
+      prove fits(set, example_of_size(set.roster, set.sizes(), size))
+    }
+  }
+}
+
+// Incompatible descriptions are reported as a contradiction: if a merge succeeds, a set fits both.
+pub fn merged(a: PartialSet<Int>, b: PartialSet<Int>) -> PartialSet<Int> {
+  claim if succeeds {
+    any members: SpecSet<Int> { fits(a, members) and fits(b, members) }
+  }
+
+  both = a.merge(b)
+  spec common = example_of_size(both.roster, both.sizes(), both.sizes().at_least)
+  prove fits(a, common) and fits(b, common)
+  both
 }
