@@ -92,3 +92,21 @@ pub spec fn example_of_size(roster: Roster<Int>, limits: Limits, size: Int) -> S
 
   joined(certain_members(roster), some_of(doubtful_items(roster), size - roster.certain_count))
 }
+
+// A set that has the item, or one that doesn't, wherever the roster leaves room for that.
+pub spec fn example_for_item(
+  roster: Roster<Int>,
+  limits: Limits,
+  item: Int,
+  is_member: Bool,
+) -> SpecSet<Int> {
+  opaque
+
+  require roster.is_settled(limits), roster.has(item).allows(is_member)
+  claim agrees(roster, result) and limits.spans(result.size()) and result.has(item) == is_member
+
+  if roster.has(item) != :unknown { return example_of_size(roster, limits, limits.at_least) }
+  start = if is_member { certain_members(roster).with_key(item) } else { certain_members(roster) }
+  others = doubtful_items(roster).without(item)
+  joined(start, some_of(others, max(limits.at_least - start.size(), 0)))
+}

@@ -1,7 +1,7 @@
 // Laws that relate several calls. This file is only here for its proofs, and users can't import it.
 
-import ./examples { example_of_size }
-import ./partset { Answer, PartialSet }
+import ./examples { example_for_item, example_of_size }
+import ./partset { Answer, Limits, PartialSet }
 
 // A yes or a no holds of every set that's allowed.
 pub proof fn size_answers_are_never_wrong(set: PartialSet<Int>, members: Set<Int>) {
@@ -97,4 +97,39 @@ pub fn merged(a: PartialSet<Int>, b: PartialSet<Int>) -> PartialSet<Int> {
   spec common = example_of_size(both.roster, both.sizes(), both.sizes().at_least)
   prove fits(a, common) and fits(b, common)
   both
+}
+
+// An answer leaves room for a truth just if some set bears it out. So "unknown" can go either way.
+pub proof fn has_is_exact(set: PartialSet<Int>, item: Int, truth: Bool) {
+  claim set.has(item).allows(truth)
+    == any members: SpecSet<Int> { fits(set, members) and members.has(item) == truth }
+
+  if set.has(item).allows(truth) {
+    prove fits(set, example_for_item(set.roster, set.sizes(), item, truth))
+  }
+}
+
+pub proof fn has_size_is_exact(set: PartialSet<Int>, asked: Limits, truth: Bool) {
+  claim set.has_size(asked.at_least, asked.at_most).allows(truth)
+    == any members: SpecSet<Int> { fits(set, members) and asked.spans(members.size()) == truth }
+
+  fewest = set.sizes().at_least
+  size: Int = if truth {
+    max(fewest, asked.at_least)
+  } else if asked.spans(fewest) {
+    (asked.at_most else 0) + 1
+  } else {
+    fewest
+  }
+
+  if set.has_size(asked.at_least, asked.at_most).allows(truth) {
+    prove fits(set, example_of_size(set.roster, set.sizes(), size))
+  }
+}
+
+pub proof fn is_empty_is_exact(set: PartialSet<Int>, truth: Bool) {
+  claim set.is_empty().allows(truth)
+    == any members: SpecSet<Int> { fits(set, members) and (members.size() == 0) == truth }
+
+  has_size_is_exact(set, Limits { at_least: 0, at_most: 0 }, truth)
 }
