@@ -9,6 +9,10 @@ pub spec fn agrees(roster: Roster<Int>, members: SpecSet<Int>) -> Bool {
   every item: Int { roster.has(item).allows(members.has(item)) }
 }
 
+pub spec fn meets(roster: Roster<Int>, limits: Limits, members: SpecSet<Int>) -> Bool {
+  limits.spans(members.size()) and agrees(roster, members)
+}
+
 pub spec fn some_of(pool: SpecSet<Int>, size: Int) -> SpecSet<Int> {
   opaque
 

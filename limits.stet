@@ -17,6 +17,14 @@ pub spec fn Limits.spans(self, size: Int) -> Bool {
   @at_least <= size and if @at_most is some(most) { size <= most } else { true }
 }
 
+// Whether the range starts or ends at this size. One that's too large for a Size leaves the lower
+// limit at the largest Size, and no upper limit.
+pub spec fn Limits.starts_at(self, size: Int) -> Bool { @at_least == min(size, Size.largest()) }
+
+pub spec fn Limits.ends_at(self, size: Int) -> Bool {
+  if @at_most is some(most) { size == most } else { size > Size.largest() }
+}
+
 pub fn Limits.is_empty(self) -> Bool { not @has(@at_least) }
 
 pub fn Limits.intersection(self, other: Limits) -> Limits {

@@ -4,9 +4,10 @@
 // of answers are interchangeable, so all that matters is how many there are of each pair, and each
 // extreme comes from spending the picks greedily.
 
-part proofs/overlap_settled, proofs/overlap_sound
+part proofs/overlap_reached, proofs/overlap_settled, proofs/overlap_sound
 
 import ./answer { Answer }
+import ./examples { agrees, certain_members, joined, meets, some_of, strangers, without_all }
 import ./limits { Limits }
 import ./roster { Roster, counts_over, size_is_count }
 

@@ -201,7 +201,7 @@ pub fn PartialSet.difference(self, other: PartialSet<T>) -> PartialSet<T> {
   PartialSet { roster, limits: overlap.difference_sizes() }
 }
 
-fn PartialSet.overlap(self, other: PartialSet<T>) -> Overlap {
+internal fn PartialSet.overlap(self, other: PartialSet<T>) -> Overlap {
   claim result.counts(@roster, other.roster)
   claim result.has_choices() by {
     overlaps.settled_sides_have_choices(result, @roster, @limits, other.roster, other.limits)

@@ -205,6 +205,15 @@ test "two pairs out of three people have to share one" {
   expect pair.difference(pair).sizes() == Limits { at_least: 0, at_most: 1 }
 }
 
+test "two parties with the same five in doubt are held to their limits" {
+  party = Names.new(["Ann", "Bo", "Cy"], ["Di", "Ed", "Flo", "Gus", "Hal"], at_most: 6)
+  lunch = Names.new(possible: party.possible(), at_most: 1)
+  expect party.union(lunch).sizes() == Limits { at_least: 3, at_most: 7 }
+  expect lunch.union(lunch).sizes() == Limits { at_least: 0, at_most: 2 }
+  expect party.intersection(lunch).sizes() == Limits { at_least: 0, at_most: 1 }
+  expect party.difference(lunch).sizes() == Limits { at_least: 3, at_most: 6 }
+}
+
 test "taking known members from an open set leaves it open to everyone else" {
   rest = Names.unknown().difference(Names.exactly(["Ann"]))
   expect rest.has("Ann") == :no and rest.has("Bo") == :unknown

@@ -1,6 +1,7 @@
 // Laws that relate several calls. This file is only here for its proofs, and users can't import it.
 
 import ./examples { example_for_item, example_of_size }
+import ./overlap as overlaps
 import ./partset { Answer, Limits, PartialSet }
 
 // A yes or a no holds of every set that's allowed.
@@ -132,4 +133,72 @@ pub proof fn is_empty_is_exact(set: PartialSet<Int>, truth: Bool) {
     == any members: SpecSet<Int> { fits(set, members) and (members.size() == 0) == truth }
 
   has_size_is_exact(set, Limits { at_least: 0, at_most: 0 }, truth)
+}
+
+// A description that allows every result of an operation can't be narrower than this: some results
+// reach each of its limits, and some bear out whatever it leaves room for about an item.
+spec fn is_narrowest(
+  set: PartialSet<Int>,
+  a: PartialSet<Int>,
+  b: PartialSet<Int>,
+  operation: fn(SpecSet<Int>, SpecSet<Int>) -> SpecSet<Int>,
+) -> Bool {
+  can_produce(a, b, (x, y) => set.sizes().starts_at(operation(x, y).size()))
+    and can_produce(a, b, (x, y) => set.sizes().ends_at(operation(x, y).size()))
+    and every item: Int, truth: Bool {
+      if set.has(item).allows(truth) {
+        can_produce(a, b, (x, y) => operation(x, y).has(item) == truth)
+      }
+    }
+}
+
+// Whether this holds of some two sets that fit.
+spec fn can_produce(
+  a: PartialSet<Int>,
+  b: PartialSet<Int>,
+  holds: fn(SpecSet<Int>, SpecSet<Int>) -> Bool,
+) -> Bool {
+  any x: SpecSet<Int>, y: SpecSet<Int> { fits(a, x) and fits(b, y) and holds(x, y) }
+}
+
+pub proof fn union_is_narrowest(a: PartialSet<Int>, b: PartialSet<Int>) {
+  claim is_narrowest(a.union(b), a, b, (x, y) => x.union(y))
+
+  overlaps.union_sizes_are_reached(a.overlap(b), a.roster, a.sizes(), b.roster, b.sizes())
+  prove every item: Int, truth: Bool {
+    if a.union(b).has(item).allows(truth) {
+      can_produce(a, b, (x, y) => x.union(y).has(item) == truth)
+    }
+  } by {
+    has_is_exact(a, item, truth and a.has(item) != :no)
+    has_is_exact(b, item, truth and b.has(item) != :no)
+  }
+}
+
+pub proof fn intersection_is_narrowest(a: PartialSet<Int>, b: PartialSet<Int>) {
+  claim is_narrowest(a.intersection(b), a, b, (x, y) => x.intersection(y))
+
+  overlaps.intersection_sizes_are_reached(a.overlap(b), a.roster, a.sizes(), b.roster, b.sizes())
+  prove every item: Int, truth: Bool {
+    if a.intersection(b).has(item).allows(truth) {
+      can_produce(a, b, (x, y) => x.intersection(y).has(item) == truth)
+    }
+  } by {
+    has_is_exact(a, item, truth or a.has(item) == :yes)
+    has_is_exact(b, item, truth or b.has(item) == :yes)
+  }
+}
+
+pub proof fn difference_is_narrowest(a: PartialSet<Int>, b: PartialSet<Int>) {
+  claim is_narrowest(a.difference(b), a, b, (x, y) => x.difference(y))
+
+  overlaps.difference_sizes_are_reached(a.overlap(b), a.roster, a.sizes(), b.roster, b.sizes())
+  prove every item: Int, truth: Bool {
+    if a.difference(b).has(item).allows(truth) {
+      can_produce(a, b, (x, y) => x.difference(y).has(item) == truth)
+    }
+  } by {
+    has_is_exact(a, item, truth or a.has(item) == :yes)
+    has_is_exact(b, item, not truth and b.has(item) != :no)
+  }
 }
