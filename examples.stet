@@ -88,6 +88,15 @@ spec fn doubtful_items(roster: Roster<Int>) -> SpecSet<Int> {
   SpecSet.of(entries.filter(entry => entry.value == :unknown).map(entry => entry.key))
 }
 
+pub spec fn doubtful_item(roster: Roster<Int>) -> Int {
+  opaque
+
+  require roster.has_doubts()
+  claim Int.min_value() <= result <= Int.max_value() and roster.has(result) == :unknown
+
+  doubtful_items(roster).keys()[0]
+}
+
 pub spec fn example_of_size(roster: Roster<Int>, limits: Limits, size: Int) -> SpecSet<Int> {
   opaque
 

@@ -1,6 +1,6 @@
 // Laws that relate several calls. This file is only here for its proofs, and users can't import it.
 
-import ./examples { example_for_item, example_of_size }
+import ./examples { doubtful_item, example_for_item, example_of_size }
 import ./overlap as overlaps
 import ./partset { Answer, Limits, PartialSet }
 
@@ -201,4 +201,55 @@ pub proof fn difference_is_narrowest(a: PartialSet<Int>, b: PartialSet<Int>) {
     has_is_exact(a, item, truth or a.has(item) == :yes)
     has_is_exact(b, item, not truth and b.has(item) != :no)
   }
+}
+
+// A comparison leaves room for a truth only if some two sets bear it out.
+pub proof fn subset_is_exact(a: PartialSet<Int>, b: PartialSet<Int>, truth: Bool) {
+  require a.is_subset_of(b).allows(truth)
+  claim can_produce(a, b, (x, y) => y.has_all(x) == truth)
+
+  overlaps.difference_sizes_are_reached(a.overlap(b), a.roster, a.sizes(), b.roster, b.sizes())
+  prove every x: SpecSet<Int>, y: SpecSet<Int> {
+    y.has_all(x) == (x.difference(y).size() == 0)
+  } by {
+    subset_leaves_nothing(x, y)
+  }
+}
+
+proof fn subset_leaves_nothing(x: SpecSet<Int>, y: SpecSet<Int>) {
+  claim y.has_all(x) == (x.difference(y).size() == 0)
+
+  if x.difference(y).keys().first() is some(item) { prove x.difference(y).has(item) }
+}
+
+pub proof fn overlap_is_exact(a: PartialSet<Int>, b: PartialSet<Int>, truth: Bool) {
+  require a.overlaps(b).allows(truth)
+  claim can_produce(a, b, (x, y) => x.has_any(y) == truth)
+
+  overlaps.intersection_sizes_are_reached(a.overlap(b), a.roster, a.sizes(), b.roster, b.sizes())
+}
+
+pub fn sameness(a: PartialSet<Int>, b: PartialSet<Int>) -> Answer {
+  claim if result == :unknown {
+    can_produce(a, b, (x, y) => x == y) and can_produce(a, b, (x, y) => x != y)
+  }
+
+  _ = merged(a, b) catch _ { return a.is_same_as(b) }
+  proof if not a.is_fully_known() {
+    can_differ(a, b)
+  } else if not b.is_fully_known() {
+    can_differ(b, a)
+  }
+
+  a.is_same_as(b)
+}
+
+proof fn can_differ(a: PartialSet<Int>, b: PartialSet<Int>) {
+  require not a.is_fully_known()
+  claim any x: SpecSet<Int>, y: SpecSet<Int> { fits(a, x) and fits(b, y) and x != y and y != x }
+
+  item = doubtful_item(a.roster)
+  y = example_of_size(b.roster, b.sizes(), b.sizes().at_least)
+  x = example_for_item(a.roster, a.sizes(), item, not y.has(item))
+  prove fits(a, x) and fits(b, y) and x != y and y != x
 }
