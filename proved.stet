@@ -218,8 +218,6 @@ pub proof fn subset_is_exact(a: PartialSet<Int>, b: PartialSet<Int>, truth: Bool
 
 proof fn subset_leaves_nothing(x: SpecSet<Int>, y: SpecSet<Int>) {
   claim y.has_all(x) == (x.difference(y).size() == 0)
-
-  if x.difference(y).keys().first() is some(item) { prove x.difference(y).has(item) }
 }
 
 pub proof fn overlap_is_exact(a: PartialSet<Int>, b: PartialSet<Int>, truth: Bool) {

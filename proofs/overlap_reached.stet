@@ -160,8 +160,12 @@ pub proof fn union_sizes_are_reached(
   high = overlap.follow(left, right, overlap.apart(a.most_picks, b.most_picks))
   prove overlap.union_sizes().starts_at(low.x.union(low.y).size())
   prove overlap.union_sizes().ends_at(high.x.union(high.y).size())
-  prove meets(left, left_limits, low.x) and meets(right, right_limits, low.y)
-  prove meets(left, left_limits, high.x) and meets(right, right_limits, high.y)
+
+  // Both pairs fit the operands.
+  prove meets(left, left_limits, low.x)
+    and meets(right, right_limits, low.y)
+    and meets(left, left_limits, high.x)
+    and meets(right, right_limits, high.y)
 }
 
 pub proof fn intersection_sizes_are_reached(
@@ -190,8 +194,12 @@ pub proof fn intersection_sizes_are_reached(
   high = overlap.follow(left, right, overlap.together(a.most_picks, b.most_picks))
   prove overlap.intersection_sizes().starts_at(low.x.intersection(low.y).size())
   prove overlap.intersection_sizes().ends_at(high.x.intersection(high.y).size())
-  prove meets(left, left_limits, low.x) and meets(right, right_limits, low.y)
-  prove meets(left, left_limits, high.x) and meets(right, right_limits, high.y)
+
+  // Both pairs fit the operands.
+  prove meets(left, left_limits, low.x)
+    and meets(right, right_limits, low.y)
+    and meets(left, left_limits, high.x)
+    and meets(right, right_limits, high.y)
 }
 
 pub proof fn difference_sizes_are_reached(
@@ -220,6 +228,10 @@ pub proof fn difference_sizes_are_reached(
   high = overlap.follow(left, right, overlap.apart(a.most_picks, b.fewest_picks))
   prove overlap.difference_sizes().starts_at(low.x.difference(low.y).size())
   prove overlap.difference_sizes().ends_at(high.x.difference(high.y).size())
-  prove meets(left, left_limits, low.x) and meets(right, right_limits, low.y)
-  prove meets(left, left_limits, high.x) and meets(right, right_limits, high.y)
+
+  // Both pairs fit the operands.
+  prove meets(left, left_limits, low.x)
+    and meets(right, right_limits, low.y)
+    and meets(left, left_limits, high.x)
+    and meets(right, right_limits, high.y)
 }
