@@ -18,5 +18,6 @@
 - A result lists every item that either operand listed, the left one's first. `excluded()` gives only listed items, though a closed set excludes all others too.
 - `new` lists the certain items, then the excluded, and then the possible. An item keeps its place when it's decided.
 - `sizes()` gives the limits as the members have narrowed them, and `limit_size` never widens them.
+- `:no_size_fits` gives the highest lower limit and the lowest upper one, counting those that the members imply. If an item is disputed too, `:in_and_out` is reported instead.
 - If an operation's upper limit would pass 2^56, the result has none, and a lower limit stops at 2^56.
 - `==` compares descriptions, including which items they list. `is_same_as` asks about the sets themselves.

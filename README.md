@@ -53,20 +53,28 @@ Adding a fact and asking about one set take constant time, amortized. The calls 
 - **An open set never runs out of unlisted items.** For a type with few values, leave the set closed and list them all, as in `possible: Color.all`, or some answers will stay unknown that needn't.
 
 ## What's proved
-The proofs are checked for sets of Int.
 - A union, intersection or difference allows every set that its operands could produce.
+- That result is as narrow as a description can be. The operands can reach each of its size limits, and each item that it leaves in doubt could go either way. The one exception is a limit past 2^56, which is loosened.
 - A merge allows just the sets that both descriptions allow. Likewise, `new` and adding a fact allow just the sets that fit what was said.
 - A contradiction is reported only if no set fits, and a fact that's refused changes nothing.
-- A closed description allows some set of each size in its `sizes()`, so it never hides a contradiction.
+- Every description, open or closed, allows some set of each size in its `sizes()`. So none hides a contradiction, and a merge succeeds only if some set fits both sides.
+- Each call reports the right kind of contradiction, and `limit_size` and `close` give the right numbers.
 - No description leaves an item in doubt that its size limits force in or out.
-- A yes or a no about a set is never wrong.
+- A yes or a no about a set is never wrong, and an unknown could go either way.
+- `certain()`, `possible()`, `excluded()` and `is_open()` agree with `has`, and list no item twice.
+- Adding a fact goes through all the items to settle them only if some are in doubt, and then leaves none in doubt.
 - No arithmetic overflows, and no index is out of range.
 
+Where the proofs stop:
+- They're checked for sets of Int, which has enough values that an open set never runs out. Over a small type, an open set may be wider than it needs to be, say unknown needlessly, or accept a size that can't be met.
+- "Every set" and "no set" mean those that a `Set` can hold, which is up to 2^32 - 1 items. Where a set is proved to exist, it may be larger, if the limits ask for that.
+- They cover calls that return, and so not running out of memory.
+
 ## What's only tested
-These are compared with a model that tries every possible set, on small descriptions:
-- An operation's result is as narrow as a description can be.
-- An answer is unknown only if it could go either way.
-- An open description never hides a contradiction.
-- Answers combine as their possible outcomes do.
+- The numbers in a `:no_size_fits` from `new` or `merge`, and what `==` compares. These are checked against a model that tries every possible set, with four listed items. So are the rules above about operations, merges, facts and questions.
+- The order in which items are listed, on generated lists.
+- That Answers combine as their possible outcomes do, in every case.
+- Constant and linear time. test/growth.sh counts the work of each kind of call at two sizes.
+- Sets of Text, of Bool and of records, by example.
 
 A size limit is a `Size`, so one that's negative or over 2^56 is a caller's mistake, which is checked on each call. Convert a number from outside with `Size.of`.
