@@ -52,14 +52,14 @@ pub fn Overlap.new<T: Key + Copy + Owned>(
       certain_alone: pairs.count(:yes, :no),
       doubtful_alone: pairs.count(:unknown, :no),
       doubtful_covered: pairs.count(:unknown, :yes),
-      fewest_picks: left_limits.at_least - left.certain_count,
+      fewest_picks: fewest_picks(left_limits, left.certain_count),
       most_picks: most_picks(left_limits, left.certain_count),
     },
     right: Side {
       certain_alone: pairs.count(:no, :yes),
       doubtful_alone: pairs.count(:no, :unknown),
       doubtful_covered: pairs.count(:yes, :unknown),
-      fewest_picks: right_limits.at_least - right.certain_count,
+      fewest_picks: fewest_picks(right_limits, right.certain_count),
       most_picks: most_picks(right_limits, right.certain_count),
     },
   }
@@ -71,6 +71,12 @@ type Pairs { listed: List<(Answer, Answer)>, unlisted: (Answer, Answer) }
 fn Pairs.count(self, left: Answer, right: Answer) -> Count {
   @listed.count(pair => pair == (left, right))
     + if @unlisted == (left, right) { endless } else { 0 }
+}
+
+fn fewest_picks(limits: Limits, certain_count: Size) -> Count {
+  proved require certain_count <= limits.at_least
+
+  limits.at_least - certain_count
 }
 
 fn most_picks(limits: Limits, certain_count: Size) -> Count {

@@ -29,6 +29,14 @@ pub fn Roster.has_unlisted(self) -> Answer {
 
 pub fn Roster.has_doubts(self) -> Bool { @is_open or @possible_count > 0 }
 
+// Only the claims about the counts show that a sum fits. An importer checks generic code again
+// without them, and couldn't be released, so the sum has to be in a function that isn't generic.
+fn add_count(count: Size, change: Int) -> Size {
+  proved require 0 <= count + change <= Size.largest()
+
+  count + change
+}
+
 pub fn Roster.items_with(self, wanted: Answer) -> List<T> {
   claim result.size == @listed.values().count(answer => answer == wanted)
   claim result.all_distinct(item => item)
@@ -45,7 +53,7 @@ pub fn Roster.sizes(self) -> Limits {
 }
 
 pub fn Roster.sizes_if_closed(self) -> Limits {
-  Limits { at_least: @certain_count, at_most: @certain_count + @possible_count }
+  Limits { at_least: @certain_count, at_most: add_count(@certain_count, @possible_count) }
 }
 
 // The limits have at least one size, and only ones that the roster can reach. If any item is in
@@ -82,8 +90,8 @@ pub fn Roster.record(edit self, item: T, answer: Answer) {
   }
 
   previous = @listed.put(item, answer)
-  @certain_count = @certain_count + Int(answer == :yes) - Int(previous == :yes)
-  @possible_count = @possible_count + Int(answer == :unknown) - Int(previous == :unknown)
+  @certain_count = add_count(@certain_count, Int(answer == :yes) - Int(previous == :yes))
+  @possible_count = add_count(@possible_count, Int(answer == :unknown) - Int(previous == :unknown))
 }
 
 // Gives this answer to those of the items that aren't listed yet.
@@ -117,7 +125,7 @@ pub fn Roster.include_possible(edit self) {
     if answer == :unknown { answer = :yes }
   }
 
-  @certain_count += @possible_count
+  @certain_count = add_count(@certain_count, @possible_count)
   @possible_count = 0
 }
 
