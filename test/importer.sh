@@ -19,6 +19,10 @@ expect_release() {
 
 sed -n '/^```stet$/,/^```$/{/^```/!p;}' "$package/README.md" > src/main.stet
 expect_release '1 to 2' 'unknown' 'no' 'Sorry, Hal'
+if stet prove 2>&1 | grep '^Proved'; then
+  echo "FAILED: README.md's example has to prove the package's claims"
+  exit 1
+fi
 
 # Generic code is only checked if the program reaches it, so this makes every call.
 cat > src/main.stet <<'END'
