@@ -10,19 +10,20 @@ cd "$program"
 stet new . tool empty > /dev/null
 stet add "$package" local/partset
 
-# Releases src/main.stet, and expects it to print these lines.
+fail() { cat report.txt; echo "FAILED: a program that imports the package $1"; exit 1; }
+
+# Releases src/main.stet, and expects it to print these lines, leaving out repeats. The programs
+# here have no claims, so any that's proved is the package's, which is slow for each item type.
 expect_release() {
-  stet release || { echo "FAILED: a program that imports the package can't be released"; exit 1; }
+  stet release > report.txt 2>&1 || fail "can't be released"
+  if grep -q '^Proved .* claim' report.txt; then fail "has to prove the package's claims"; fi
   out/main > printed.txt
-  printf '%s\n' "$@" | diff - printed.txt
+  printf '%s\n' "$@" > expected.txt
+  uniq printed.txt | diff expected.txt -
 }
 
 sed -n '/^```stet$/,/^```$/{/^```/!p;}' "$package/README.md" > src/main.stet
 expect_release '1 to 2' 'unknown' 'no' 'Sorry, Hal'
-if stet prove 2>&1 | grep '^Proved'; then
-  echo "FAILED: README.md's example has to prove the package's claims"
-  exit 1
-fi
 
 # Generic code is only checked if the program reaches it, so this makes every call.
 cat > src/main.stet <<'END'
@@ -30,7 +31,10 @@ must only panic explicitly
 
 import local/partset { PartialSet }
 
+type Color = red | green | blue
+type Digit = Int where 0 <= it <= 9
 type Seat { row: Text, number: Int }
+type Tree = leaf(Int) | node(Tree, Tree)
 
 fn make_every_call<T: Key + Copy + Owned>(first: T, second: T) {
   var set = PartialSet<T>.new(certain: [first], possible: [second], is_open: true)
@@ -51,9 +55,15 @@ fn make_every_call<T: Key + Copy + Owned>(first: T, second: T) {
 
 fn main() {
   make_every_call<Int>(1, 2)
+  make_every_call<Text>("Ann", "")
+  make_every_call<Bool>(true, false)
+  make_every_call<Color>(:red, :blue)
+  make_every_call<Digit>(0, 9)
+  make_every_call<Int?>(none, 2)
+  make_every_call<List<Text>>([], ["Ann"])
+  make_every_call<Tree>(:leaf(1), :node(:leaf(1), :leaf(2)))
   make_every_call<Seat>(Seat { row: "A", number: 1 }, Seat { row: "A", number: 2 })
 }
 END
 
-line='[1, 0, 1, 2] [false, true, true, false] [yes, no, yes] [no, no, yes] exactly 1'
-expect_release "$line" "$line"
+expect_release '[1, 0, 1, 2] [false, true, true, false] [yes, no, yes] [no, no, yes] exactly 1'
