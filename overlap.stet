@@ -29,7 +29,7 @@ type Side {
 
 pub type Overlap { both_certain: Count, both_doubtful: Count, left: Side, right: Side }
 
-pub fn Overlap.new<T: Key + Copy + Owned>(
+internal fn Overlap.new<T: Key + Copy + Owned>(
   left: Roster<T>,
   left_limits: Limits,
   right: Roster<T>,

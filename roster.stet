@@ -113,7 +113,7 @@ pub fn Roster.close(edit self) { @is_open = false }
 // of them only once, which keeps adding a fact to constant time, amortized.
 
 // Makes every listed item that's in doubt certain.
-pub fn Roster.include_possible(edit self) {
+internal fn Roster.include_possible(edit self) {
   require not @is_open
   proved require @has_doubts()
   claim not @has_doubts()
@@ -130,7 +130,7 @@ pub fn Roster.include_possible(edit self) {
 }
 
 // Excludes every item that's in doubt, whether it's listed or not.
-pub fn Roster.exclude_doubtful(edit self) {
+internal fn Roster.exclude_doubtful(edit self) {
   proved require @has_doubts()
   claim not @has_doubts()
   claim every item: T {
