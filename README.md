@@ -45,6 +45,8 @@ An item can be of any type that can be copied and kept as a Map's key. A descrip
 
 `new`, `merge` and the calls that add a fact fail with a `Contradiction` if no set fits. It's `:in_and_out` if an item is both certain and excluded, and `a.disputed_with(b)` lists those items for a merge. Otherwise it's `:no_size_fits(at_least, at_most)`.
 
+A size limit is a `Size`, so one that's negative or over 2^56 is a caller's mistake, which is checked on each call. Convert a number from outside first, as in `most = Size.of(seats) else fail …`. Don't write `at_most: Size.of(seats)`: a negative number gives none, which means no limit.
+
 Adding a fact and asking about one set take constant time, amortized. The calls that take two sets, or take or give a list, are linear. bench/main.stet times them: a union of two sets of a million items takes about half a second.
 
 ## What a description can't know
@@ -76,5 +78,3 @@ Where the proofs stop:
 - That Answers combine as their possible outcomes do, in every case.
 - Constant and linear time. test/growth.sh counts the work of each kind of call at two sizes.
 - Sets of Text, of Bool and of records, by example.
-
-A size limit is a `Size`, so one that's negative or over 2^56 is a caller's mistake, which is checked on each call. Convert a number from outside with `Size.of`.
