@@ -64,6 +64,7 @@ Adding a fact and asking about one set take constant time, amortized. The calls 
 - No description leaves an item in doubt that its size limits force in or out.
 - A yes or a no about a set is never wrong, and an unknown could go either way.
 - `certain()`, `possible()`, `excluded()` and `is_open()` agree with `has`, and list no item twice.
+- A description lists just the items that it was given, by `new`, by a fact or by either operand. Those are the ones that `close()` keeps.
 - Adding a fact goes through all the items to settle them only if some are in doubt, and then leaves none in doubt.
 - No arithmetic overflows, and no index is out of range.
 

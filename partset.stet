@@ -58,6 +58,12 @@ pub fn PartialSet.new(
     fits == (succeeds and result.allows(members))
   }
 
+  claim if succeeds {
+    every item: T {
+      result.lists(item) == (certain.has(item) or possible.has(item) or excluded.has(item))
+    }
+  }
+
   claim (fails :in_and_out) == certain.any(item => excluded.has(item))
   claim if fails :no_size_fits(fewest, most) { at_least <= fewest and most < fewest }
 
@@ -75,6 +81,8 @@ pub fn PartialSet.exactly(items: [T]) -> PartialSet<T> {
     result.has(item) == if items.has(item) { :yes } else { :no }
   }
 
+  claim every item: T { result.lists(item) == items.has(item) }
+
   var roster = Roster<T>.new(is_open: false)
   roster.add_unlisted(items, :yes)
   PartialSet { limits: roster.sizes(), roster }
@@ -83,6 +91,7 @@ pub fn PartialSet.exactly(items: [T]) -> PartialSet<T> {
 // A set of which nothing is known.
 pub fn PartialSet.unknown() -> PartialSet<T> {
   claim every members: Set<T> { result.allows(members) }
+  claim every item: T { not result.lists(item) }
 
   roster = Roster<T>.new(is_open: true)
   PartialSet { limits: roster.sizes(), roster }
@@ -94,6 +103,14 @@ pub fn PartialSet.has(self, item: T) -> Answer { @roster.has(item) }
 pub fn PartialSet.certain(self) -> List<T> { @roster.items_with(:yes) }
 pub fn PartialSet.possible(self) -> List<T> { @roster.items_with(:unknown) }
 pub fn PartialSet.excluded(self) -> List<T> { @roster.items_with(:no) }
+
+// Whether the item is in one of those three lists. An open set allows the same sets whether or not
+// it lists a possible item, but `close` keeps the item only if it does.
+internal spec fn PartialSet.lists(self, item: T) -> Bool { @roster.listed.has(item) }
+
+spec fn PartialSet.lists_items_of(self, a: PartialSet<T>, b: PartialSet<T>) -> Bool {
+  every item: T { @lists(item) == (a.lists(item) or b.lists(item)) }
+}
 
 // Whether the set may have items that nobody has listed.
 pub fn PartialSet.is_open(self) -> Bool { @roster.is_open }
@@ -163,6 +180,7 @@ fn is_within(sizes: Limits, at_least: Size, at_most: Size?) -> Answer {
 // operands could produce. The operands are taken to be independent of each other.
 
 pub fn PartialSet.union(self, other: PartialSet<T>) -> PartialSet<T> {
+  claim result.lists_items_of(self, other)
   claim every x: Set<T>, y: Set<T>, z: Set<T> {
     if @allows(x) and other.allows(y) and is_union(z, x, y) { result.allows(z) }
   } by {
@@ -176,6 +194,7 @@ pub fn PartialSet.union(self, other: PartialSet<T>) -> PartialSet<T> {
 }
 
 pub fn PartialSet.intersection(self, other: PartialSet<T>) -> PartialSet<T> {
+  claim result.lists_items_of(self, other)
   claim every x: Set<T>, y: Set<T>, z: Set<T> {
     if @allows(x) and other.allows(y) and is_intersection(z, x, y) { result.allows(z) }
   } by {
@@ -189,6 +208,7 @@ pub fn PartialSet.intersection(self, other: PartialSet<T>) -> PartialSet<T> {
 }
 
 pub fn PartialSet.difference(self, other: PartialSet<T>) -> PartialSet<T> {
+  claim result.lists_items_of(self, other)
   claim every x: Set<T>, y: Set<T>, z: Set<T> {
     if @allows(x) and other.allows(y) and is_difference(z, x, y) { result.allows(z) }
   } by {
@@ -224,6 +244,7 @@ pub fn PartialSet.merge(self, other: PartialSet<T>) -> PartialSet<T> fails Contr
     (@allows(members) and other.allows(members)) == (succeeds and result.allows(members))
   }
 
+  claim if succeeds { result.lists_items_of(self, other) }
   claim if succeeds { result.roster.keeps_answers_of(@roster) }
   claim if succeeds { result.roster.keeps_answers_of(other.roster) }
   claim (fails :in_and_out) == not @disputed_with(other).is_empty()
@@ -250,6 +271,10 @@ fn more_definite(a: Answer, b: Answer) -> Answer {
 
 pub fn PartialSet.include(edit self, item: T) fails Contradiction {
   claim if fails { fails :in_and_out and identical(self, old self) }
+  claim if succeeds {
+    every each: T { @lists(each) == (each == item or (old self).lists(each)) }
+  }
+
   claim every members: Set<T> {
     ((old self).allows(members) and members.has(item)) == (succeeds and @allows(members))
   }
@@ -261,6 +286,10 @@ pub fn PartialSet.include(edit self, item: T) fails Contradiction {
 
 pub fn PartialSet.exclude(edit self, item: T) fails Contradiction {
   claim if fails { fails :in_and_out and identical(self, old self) }
+  claim if succeeds {
+    every each: T { @lists(each) == (each == item or (old self).lists(each)) }
+  }
+
   claim every members: Set<T> {
     ((old self).allows(members) and not members.has(item)) == (succeeds and @allows(members))
   }
@@ -274,6 +303,7 @@ pub fn PartialSet.exclude(edit self, item: T) fails Contradiction {
 pub fn PartialSet.limit_size(edit self, at_least: Size = 0, at_most: Size? = none)
     fails Contradiction {
   claim if fails { identical(self, old self) }
+  claim @roster.lists_same_as(old @roster)
   claim every members: Set<T> {
     ((old self).allows(members) and Limits { at_least, at_most }.has(members.size))
       == (succeeds and @allows(members))
@@ -292,8 +322,9 @@ pub fn PartialSet.limit_size(edit self, at_least: Size = 0, at_most: Size? = non
 // Says that the set has no items but those that have been listed.
 pub fn PartialSet.close(edit self) fails Contradiction {
   claim if fails { identical(self, old self) }
+  claim @roster.lists_same_as(old @roster)
   claim every members: Set<T> {
-    ((old self).allows(members) and members.all(item => (old self).roster.listed.has(item)))
+    ((old self).allows(members) and members.all(item => (old self).lists(item)))
       == (succeeds and @allows(members))
   } by {
     if (old @roster).allows(members) { size_is_bounded(old @roster, members) }
@@ -312,6 +343,7 @@ pub fn PartialSet.close(edit self) fails Contradiction {
 
 fn settled<T: Key + Copy + Owned>(take roster: Roster<T>, wanted: Limits) -> PartialSet<T> {
   claim if succeeds { result.roster.keeps_answers_of(old roster) }
+  claim if succeeds { result.roster.lists_same_as(old roster) }
 
   claim every members: Set<T> {
     (wanted.has(members.size) and (old roster).allows(members))
@@ -343,6 +375,7 @@ fn common_sizes(a: Limits, b: Limits) -> Limits fails Contradiction {
 fn settle<T: Key + Copy + Owned>(edit roster: Roster<T>, edit limits: Limits) {
   proved require not limits.intersection(roster.sizes()).is_empty()
   claim roster.is_settled(limits) and roster.keeps_answers_of(old roster)
+  claim roster.lists_same_as(old roster)
 
   claim every members: Set<T> {
     (limits.has(members.size) and roster.allows(members))

@@ -30,6 +30,7 @@ pub proof fn allows_just_what_fits(set: PartialSet<Int>, members: Set<Int>) {
 // The three lists say what `has` does, once for each item, and `is_open` speaks for all the others.
 pub proof fn lists_agree_with_has(set: PartialSet<Int>, item: Int) {
   claim (set.certain() + set.possible() + set.excluded()).all_distinct(each => each)
+  claim (set.certain() + set.possible() + set.excluded()).has(item) == set.lists(item)
   claim set.has(item)
     == if set.certain().has(item) {
       :yes

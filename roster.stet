@@ -116,7 +116,7 @@ pub fn Roster.close(edit self) { @is_open = false }
 internal fn Roster.include_possible(edit self) {
   require not @is_open
   proved require @has_doubts()
-  claim not @has_doubts()
+  claim not @has_doubts() and @lists_same_as(old self)
   claim every item: T {
     @has(item) == if (old self).has(item) == :no { :no } else { :yes }
   }
@@ -132,7 +132,7 @@ internal fn Roster.include_possible(edit self) {
 // Excludes every item that's in doubt, whether it's listed or not.
 internal fn Roster.exclude_doubtful(edit self) {
   proved require @has_doubts()
-  claim not @has_doubts()
+  claim not @has_doubts() and @lists_same_as(old self)
   claim every item: T {
     @has(item) == if (old self).has(item) == :yes { :yes } else { :no }
   }
@@ -195,4 +195,8 @@ pub spec fn Roster.keeps_answers_of(self, earlier: Roster<T>) -> Bool {
   every item: T {
     earlier.has(item) == :unknown or @has(item) == earlier.has(item)
   }
+}
+
+pub spec fn Roster.lists_same_as(self, other: Roster<T>) -> Bool {
+  every item: T { @listed.has(item) == other.listed.has(item) }
 }
