@@ -75,6 +75,7 @@ Where the proofs stop:
 
 ## What's only tested
 - The numbers in a `:no_size_fits` from `new` or `merge`, and what `==` compares. These are checked against a model that tries every possible set, with four listed items. So are the rules above about operations, merges, facts and questions.
+- That limits too large for a real `Set` act as smaller ones do, on generated descriptions.
 - The order in which items are listed, on generated lists.
 - That Answers combine as their possible outcomes do, in every case.
 - Constant and linear time. test/growth.sh counts the work of each kind of call at two sizes.
