@@ -1,7 +1,7 @@
 # partset
 A Stet package for sets that are only partly known: some members are certain, some are possible, and the size has limits. You can combine such sets, merge what two people know about one, and ask questions, which are answered `:yes`, `:no` or `:unknown`.
 
-Add it to your program with `stet add DIR local/partset`, where DIR is this folder.
+Add it to your program with `stet add DIR local/partset`, where DIR is this folder. Code under `must not panic` can't call it, but code under `must only panic explicitly` can.
 
 ```stet
 import local/partset { PartialSet }
@@ -47,12 +47,12 @@ An item can be of any type that can be copied and kept as a Map's key. A descrip
 
 A size limit is a `Size`, so one that's negative or over 2^56 is a caller's mistake, which is checked on each call. Convert a number from outside first, as in `most = Size.of(seats) else fail …`. Don't write `at_most: Size.of(seats)`: a negative number gives none, which means no limit.
 
-Adding a fact and asking about one set take constant time, amortized. The calls that take two sets, or take or give a list, are linear. bench/main.stet times them: a union of two sets of a million items takes about half a second.
+Adding a fact and asking about one set take constant time, amortized. The calls that take two sets, or take or give a list, are linear. bench/main.stet times them: a union of two sets of a million items takes about half a second. So add replies one at a time with `include` and `exclude`, since merging each one in takes quadratic time.
 
 ## What a description can't know
 - **Operands are independent.** `a.difference(a)` is about two sets that fit `a`, so it isn't known to be empty.
 - **A result has only members and sizes.** The union of "one of Ann and Bo" with "one of Cy and Di" is "two of the four", which also allows Ann with Bo.
-- **An open set never runs out of unlisted items.** For a type with few values, leave the set closed and list them all, as in `possible: Color.all`, or some answers will stay unknown that needn't.
+- **An open set never runs out of unlisted items.** For a type with few values, leave the set closed and list them all, as in `possible: Color.all`, or some answers will stay unknown that needn't, and a contradiction may go unreported.
 
 ## What's proved
 - A union, intersection or difference allows every set that its operands could produce.
@@ -69,7 +69,7 @@ Adding a fact and asking about one set take constant time, amortized. The calls 
 - No arithmetic overflows, and no index is out of range.
 
 Where the proofs stop:
-- They're checked for sets of Int, which has enough values that an open set never runs out. Over a small type, an open set may be wider than it needs to be, say unknown needlessly, or accept a size that can't be met.
+- They're checked for sets of Int, which has enough values that an open set never runs out. Over a small type, an open set may be wider than it needs to be, say unknown needlessly, or accept a size or a merge that no set fits.
 - "Every set" and "no set" mean those that a `Set` can hold, which is up to 2^32 - 1 items. Where a set is proved to exist, it may be larger, if the limits ask for that.
 - They cover calls that return, and so not running out of memory.
 
@@ -79,4 +79,4 @@ Where the proofs stop:
 - The order in which items are listed, on generated lists.
 - That Answers combine as their possible outcomes do, in every case.
 - Constant and linear time. test/growth.sh counts the work of each kind of call at two sizes.
-- Sets of Text, of Bool and of records, by example.
+- Other types of item, by example. test/importer.sh releases a program that makes every call on nine of them.
