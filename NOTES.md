@@ -3,7 +3,7 @@
 ## Open questions
 - **Can an open set run out of unlisted items?** The package can't tell how many values an item type has, so it assumes that there's always another. Over a small type, an open set never gives a wrong yes or no, but it falls short of the spec, and of rules 2, 4 and 5 below. An open set of at least two Bools leaves `true` in doubt, and merges with one that excludes `true`. Listing every value in a closed set avoids that. The alternative is for each item type to say how many values it has, which every user would have to supply.
 - **Can two operands depend on each other?** They're taken to be independent, so `a.difference(a)` isn't known to be empty. `merge` is the way to say that two descriptions are of one set.
-- **Should code under `must not panic` be able to call the package?** It can't be released today. Three guards, in `add_count`, `fewest_picks` and `most_picks`, are proved never to fail, but an importer's check doesn't accept that proof. The alternative is to clamp those sums, which would turn a later bug into a wrong answer.
+- **Should code under `must not panic` be able to call the package?** It can't be released today. The guards in `add_count`, `fewest_picks` and `most_picks` are proved never to fail, but an importer's check doesn't accept that proof. The alternative is to clamp those sums, which would turn a later bug into a wrong answer.
 
 ## Rules that must always hold
 1. Every set that the operands could really produce is allowed by their union, intersection or difference.
