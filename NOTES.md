@@ -1,25 +1,40 @@
 # Notes
 
 ## Open questions
-- **Can an open set run out of unlisted items?** The package can't tell how many values an item type has, so it assumes that there's always another. Over a small type, an open set never gives a wrong yes or no, but it falls short of the spec, and of rules 2, 4 and 5 below. An open set of at least two Bools leaves `true` in doubt, and merges with one that excludes `true`. Listing every value in a closed set avoids that. The alternative is for each item type to say how many values it has, which every user would have to supply.
-- **Can two operands depend on each other?** They're taken to be independent, so `a.difference(a)` isn't known to be empty. `merge` is the way to say that two descriptions are of one set.
-- **Should code under `must not panic` be able to call the package?** It can't be released today. The guards in `add_count`, `fewest_picks` and `most_picks` are proved never to fail, but an importer's check doesn't accept that proof. The alternative is to clamp those sums, which would turn a later bug into a wrong answer.
+None.
 
 ## Rules that must always hold
 1. Every set that the operands could really produce is allowed by their union, intersection or difference.
-2. A doubtful member becomes certain or excluded as soon as the size limits force it, and never before.
+2. A doubtful member becomes certain or excluded as soon as the size limits force it, and never before. It's in doubt again as soon as they don't.
 3. Merging neither loses knowledge nor invents it: the result allows just the sets that both descriptions allow.
 4. A contradiction is reported exactly when no set fits, and a fact that's refused changes nothing.
 5. A yes or a no is never wrong, and "unknown" means that it could still go either way.
 6. A program that imports the package can be released, without proving the package's claims again for its item types.
+7. However it got there, a description answers as a new one would that was made from what it's now told, apart from the order of its lists.
+8. A change alters nothing that was told but what it names, and a refused change alters nothing at all.
+
+They hold within three limits, which the owner has accepted:
+- An open set never runs out of unlisted items, even if its type has few values.
+- Operands are independent, so `a.difference(a)` isn't known to be empty.
+- Callers under `must not panic` aren't supported.
 
 ## Other rules
 - Every set is finite, even an open one with no upper limit.
-- A set is closed unless it's described as open. An open one closes when its certain members reach its upper limit.
+- A description is *told* a reply for each listed item, two size limits, and whether it's open. What its limits only *force* isn't told.
+- An unlisted item's reply is maybe if the set was told open, and otherwise out.
+- A set is closed unless it's told open. An open one is closed while its certain members fill its upper limit.
 - An item that's repeated counts once. One that's certain or excluded stays so if it's also given as possible.
+- `new` is told just what it's given. `exactly` is told its items, closed, and `unknown` is told open. Neither is told any limits.
+- An accepted fact is told, even if it was already forced. A fact that goes against what's forced is refused.
+- A merge is told each item's more definite reply and the tighter limits, and is told open only if both sides were.
+- A union, intersection or difference is told its own items, whether it's open, and each size limit that's tighter than those imply. It doesn't follow later changes to its operands.
+- A change can give any item any reply, replace both limits, or reopen the set. If no set would fit, it's refused with the `:no_size_fits` that `new` would give.
+- When several replies change in one step, only the end result has to fit. A repeated item gets its last reply, and if it's new, its first place.
+- Reopening is never refused, and does nothing to a set that's told open. Items that were told out stay out.
 - A result lists every item that either operand listed, the left one's first. `excluded()` gives only listed items, though a closed set excludes all others too.
-- `new` lists the certain items, then the excluded, and then the possible. An item keeps its place when it's decided.
-- `sizes()` gives the limits as the members have narrowed them, and `limit_size` never widens them.
+- `new` lists the certain items, then the excluded, and then the possible. An item keeps its place when it's decided or its reply changes. A change lists an unlisted item last, even in a closed set, and even if its reply is the one that it had.
+- `sizes()` gives the limits as the members have narrowed them. `limit_size` keeps, at each end, the tighter of the told limit and the given one.
 - `:no_size_fits` gives the highest lower limit and the lowest upper one, counting those that the members imply. If an item is disputed too, `:in_and_out` is reported instead.
 - If an operation's upper limit would pass 2^56, the result has none, and a lower limit stops at 2^56.
-- `==` compares descriptions, including which items they list. `is_same_as` asks about the sets themselves.
+- `==` compares which items two descriptions list and which sets they allow, and not what they were told. `is_same_as` asks about the sets themselves.
+- Changing one reply, replacing the limits, reopening, adding a fact and asking about one set take constant time, amortized.
