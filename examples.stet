@@ -64,12 +64,11 @@ pub spec fn strangers(listed: [Int], count: Int) -> SpecSet<Int> {
 pub spec fn certain_members(roster: Roster<Int>) -> SpecSet<Int> {
   opaque
 
-  claim result.size() == roster.certain_count
+  claim result.size() == roster.certain_count()
   claim every item: Int { result.has(item) == (roster.has(item) == :yes) }
 
-  SpecSet.of(
-    roster.listed.entry_list().filter(entry => entry.value == :yes).map(entry => entry.key)
-  )
+  entries = roster.listed.entry_list()
+  SpecSet.of(entries.filter(entry => roster.decide(entry.value) == :yes).map(entry => entry.key))
 }
 
 // More than any limit on size can ask for.
@@ -79,13 +78,15 @@ const plenty = 1 << 57
 spec fn doubtful_items(roster: Roster<Int>) -> SpecSet<Int> {
   opaque
 
-  claim result.size() == if roster.is_open { plenty } else { Int(roster.possible_count) }
+  claim result.size() == if roster.is_open() { plenty } else { Int(roster.possible_count()) }
   claim every item: Int { roster.has(item) == :unknown or not result.has(item) }
-  claim roster.is_open or every item: Int { result.has(item) == (roster.has(item) == :unknown) }
+  claim roster.is_open() or every item: Int { result.has(item) == (roster.has(item) == :unknown) }
 
   entries = roster.listed.entry_list()
-  if roster.is_open { return strangers(entries.map(entry => entry.key), plenty) }
-  SpecSet.of(entries.filter(entry => entry.value == :unknown).map(entry => entry.key))
+  if roster.is_open() { return strangers(entries.map(entry => entry.key), plenty) }
+  SpecSet.of(
+    entries.filter(entry => roster.decide(entry.value) == :unknown).map(entry => entry.key)
+  )
 }
 
 pub spec fn doubtful_item(roster: Roster<Int>) -> Int {
@@ -103,7 +104,7 @@ pub spec fn example_of_size(roster: Roster<Int>, limits: Limits, size: Int) -> S
   require roster.is_settled(limits), limits.spans(size), size <= plenty
   claim agrees(roster, result) and result.size() == size
 
-  joined(certain_members(roster), some_of(doubtful_items(roster), size - roster.certain_count))
+  joined(certain_members(roster), some_of(doubtful_items(roster), size - roster.certain_count()))
 }
 
 // A set that has the item, or one that doesn't, wherever the roster leaves room for that.

@@ -37,8 +37,8 @@ internal fn Overlap.new<T: Key + Copy + Owned>(
 ) -> Overlap {
   proved require left.is_settled(left_limits), right.is_settled(right_limits)
   claim result.counts(left, right)
-  claim result.left.has_limits(left_limits, left.certain_count)
-  claim result.right.has_limits(right_limits, right.certain_count)
+  claim result.left.has_limits(left_limits, left.certain_count())
+  claim result.right.has_limits(right_limits, right.certain_count())
 
   pairs = Pairs {
     listed: left.listed_with(right).map(item => (left.has(item), right.has(item))),
@@ -52,15 +52,15 @@ internal fn Overlap.new<T: Key + Copy + Owned>(
       certain_alone: pairs.count(:yes, :no),
       doubtful_alone: pairs.count(:unknown, :no),
       doubtful_covered: pairs.count(:unknown, :yes),
-      fewest_picks: fewest_picks(left_limits, left.certain_count),
-      most_picks: most_picks(left_limits, left.certain_count),
+      fewest_picks: fewest_picks(left_limits, left.certain_count()),
+      most_picks: most_picks(left_limits, left.certain_count()),
     },
     right: Side {
       certain_alone: pairs.count(:no, :yes),
       doubtful_alone: pairs.count(:no, :unknown),
       doubtful_covered: pairs.count(:yes, :unknown),
-      fewest_picks: fewest_picks(right_limits, right.certain_count),
-      most_picks: most_picks(right_limits, right.certain_count),
+      fewest_picks: fewest_picks(right_limits, right.certain_count()),
+      most_picks: most_picks(right_limits, right.certain_count()),
     },
   }
 }

@@ -15,11 +15,22 @@ pub type Answer = answers.Answer
 pub type Limits = size_limits.Limits
 
 // A description of one finite set. It *allows* each set that the real one could turn out to be.
+// It keeps what it was *told* apart from what its limits *force*, so `limits` is just as told.
 pub type PartialSet<T: Key + Copy + Owned> { internal readonly roster: Roster<T>, limits: Limits }
-  claim @roster.is_settled(@limits)
+  claim not @limits.intersection(@roster.sizes()).is_empty()
+  claim @roster.forced == @roster.forced_by(@limits)
 
 // Two descriptions are equal if they list the same items, in any order, and allow the same sets.
-pub PartialSet is Equal
+// They may have been told different things, and so stop being equal after the same change.
+pub PartialSet<T> is Equal {
+  fn equals(self, other: Self) -> Bool {
+    @sizes() == other.sizes()
+      and @is_open() == other.is_open()
+      and @roster.has_same_listed_answers(other.roster)
+  }
+}
+
+const no_limits = Limits { at_least: 0, at_most: none }
 
 // Why no set fits what has been said. It holds no item, since a caller's function couldn't then
 // pass on the contradictions of two item types. `disputed_with` finds the items.
@@ -85,7 +96,7 @@ pub fn PartialSet.exactly(items: [T]) -> PartialSet<T> {
 
   var roster = Roster<T>.new(is_open: false)
   roster.add_unlisted(items, :yes)
-  PartialSet { limits: roster.sizes(), roster }
+  PartialSet { roster, limits: no_limits }
 }
 
 // A set of which nothing is known.
@@ -93,8 +104,7 @@ pub fn PartialSet.unknown() -> PartialSet<T> {
   claim every members: Set<T> { result.allows(members) }
   claim every item: T { not result.lists(item) }
 
-  roster = Roster<T>.new(is_open: true)
-  PartialSet { limits: roster.sizes(), roster }
+  PartialSet { roster: Roster<T>.new(is_open: true), limits: no_limits }
 }
 
 pub fn PartialSet.has(self, item: T) -> Answer { @roster.has(item) }
@@ -113,14 +123,18 @@ spec fn PartialSet.lists_items_of(self, a: PartialSet<T>, b: PartialSet<T>) -> B
 }
 
 // Whether the set may have items that nobody has listed.
-pub fn PartialSet.is_open(self) -> Bool { @roster.is_open }
+pub fn PartialSet.is_open(self) -> Bool { @roster.is_open() }
 
 // The sizes that the set could turn out to have.
-pub fn PartialSet.sizes(self) -> Limits { @limits }
+pub fn PartialSet.sizes(self) -> Limits {
+  claim @roster.is_settled(result)
+
+  @limits.intersection(@roster.sizes())
+}
 
 // Whether the set could turn out to have just these members.
 pub fn PartialSet.allows(self, members: Set<T>) -> Bool {
-  @limits.has(members.size) and @roster.allows(members)
+  @sizes().has(members.size) and @roster.allows(members)
 }
 
 // Whether nothing is left in doubt, so that the certain members are the whole set.
@@ -136,7 +150,7 @@ pub fn PartialSet.is_fully_known(self) -> Bool {
 
 // Whether the set's size is within these limits.
 pub fn PartialSet.has_size(self, at_least: Size = 0, at_most: Size? = none) -> Answer {
-  is_within(@limits, at_least, at_most)
+  is_within(@sizes(), at_least, at_most)
 }
 
 pub fn PartialSet.is_empty(self) -> Answer { @has_size(at_most: 0) }
@@ -190,7 +204,7 @@ pub fn PartialSet.union(self, other: PartialSet<T>) -> PartialSet<T> {
   roster = @roster.combine(other.roster, Answer.either)
   overlap = @overlap(other)
   proof overlaps.union_is_settled(overlap, @roster, other.roster, roster)
-  PartialSet { roster, limits: overlap.union_sizes() }
+  result_of(roster, overlap.union_sizes())
 }
 
 pub fn PartialSet.intersection(self, other: PartialSet<T>) -> PartialSet<T> {
@@ -204,7 +218,7 @@ pub fn PartialSet.intersection(self, other: PartialSet<T>) -> PartialSet<T> {
   roster = @roster.combine(other.roster, Answer.both)
   overlap = @overlap(other)
   proof overlaps.intersection_is_settled(overlap, @roster, other.roster, roster)
-  PartialSet { roster, limits: overlap.intersection_sizes() }
+  result_of(roster, overlap.intersection_sizes())
 }
 
 pub fn PartialSet.difference(self, other: PartialSet<T>) -> PartialSet<T> {
@@ -218,13 +232,27 @@ pub fn PartialSet.difference(self, other: PartialSet<T>) -> PartialSet<T> {
   roster = @roster.combine(other.roster, Answer.but_not)
   overlap = @overlap(other)
   proof overlaps.difference_is_settled(overlap, @roster, other.roster, roster)
-  PartialSet { roster, limits: overlap.difference_sizes() }
+  result_of(roster, overlap.difference_sizes())
+}
+
+// An operation's result is told only those of its size limits that its items don't imply.
+fn result_of<T: Key + Copy + Owned>(take roster: Roster<T>, sizes: Limits) -> PartialSet<T> {
+  proved require roster.forced == :unknown, roster.is_settled(sizes)
+  claim identical(result.roster, old roster) and result.sizes() == sizes
+
+  implied = roster.sizes()
+  limits = Limits {
+    at_least: if sizes.at_least == implied.at_least { 0 } else { sizes.at_least },
+    at_most: if sizes.at_most == implied.at_most { none } else { sizes.at_most },
+  }
+
+  PartialSet { roster, limits }
 }
 
 internal fn PartialSet.overlap(self, other: PartialSet<T>) -> Overlap {
   claim result.counts(@roster, other.roster)
   claim result.has_choices() by {
-    overlaps.settled_sides_have_choices(result, @roster, @limits, other.roster, other.limits)
+    overlaps.settled_sides_have_choices(result, @roster, @sizes(), other.roster, other.sizes())
   }
 
   claim every x: Set<T>, y: Set<T> {
@@ -232,10 +260,10 @@ internal fn PartialSet.overlap(self, other: PartialSet<T>) -> Overlap {
       result.has_room(x.size, y.size, x.count(item => y.has(item)))
     }
   } by {
-    overlaps.sizes_are_sound(result, @roster, @limits, other.roster, other.limits, x, y)
+    overlaps.sizes_are_sound(result, @roster, @sizes(), other.roster, other.sizes(), x, y)
   }
 
-  Overlap.new(@roster, @limits, other.roster, other.limits)
+  Overlap.new(@roster, @sizes(), other.roster, other.sizes())
 }
 
 // Pools two descriptions of the same set.
@@ -251,7 +279,7 @@ pub fn PartialSet.merge(self, other: PartialSet<T>) -> PartialSet<T> fails Contr
   claim if fails :no_size_fits(fewest, most) { most < fewest }
 
   if not @disputed_with(other).is_empty() { fail :in_and_out }
-  settled(@roster.combine(other.roster, more_definite), @limits.intersection(other.limits))
+  settled(@roster.pool(other.roster), @limits.intersection(other.limits))
 }
 
 // The items that one description is certain of and the other excludes.
@@ -263,11 +291,8 @@ pub fn PartialSet.disputed_with(self, other: PartialSet<T>) -> List<T> {
   @roster.denied_by(other.roster) + other.roster.denied_by(@roster)
 }
 
-fn more_definite(a: Answer, b: Answer) -> Answer {
-  if a == :unknown { b } else { a }
-}
-
 // Each of the next four adds one fact, in amortized constant time. If it fails, nothing changes.
+// Otherwise the fact is told, even if it was already forced.
 
 pub fn PartialSet.include(edit self, item: T) fails Contradiction {
   claim if fails { fails :in_and_out and identical(self, old self) }
@@ -281,7 +306,7 @@ pub fn PartialSet.include(edit self, item: T) fails Contradiction {
 
   if @has(item) == :no { fail :in_and_out }
   @roster.record(item, :yes)
-  settle(edit @roster, edit @limits)
+  @roster.settle(@limits)
 }
 
 pub fn PartialSet.exclude(edit self, item: T) fails Contradiction {
@@ -296,7 +321,7 @@ pub fn PartialSet.exclude(edit self, item: T) fails Contradiction {
 
   if @has(item) == :yes { fail :in_and_out }
   @roster.record(item, :no)
-  settle(edit @roster, edit @limits)
+  @roster.settle(@limits)
 }
 
 // Adds to the limits that the set already has, so a looser one has no effect.
@@ -311,12 +336,14 @@ pub fn PartialSet.limit_size(edit self, at_least: Size = 0, at_most: Size? = non
 
   claim if fails {
     fails :no_size_fits(fewest, most)
-      and fewest == max(@limits.at_least, at_least)
-      and most == min(@limits.at_most else fewest, at_most else fewest)
+      and fewest == max(@sizes().at_least, at_least)
+      and most == min(@sizes().at_most else fewest, at_most else fewest)
   }
 
-  @limits = common_sizes(@limits, Limits { at_least, at_most })
-  settle(edit @roster, edit @limits)
+  limits = @limits.intersection(Limits { at_least, at_most })
+  check_fit(@roster.sizes(), limits)
+  @limits = limits
+  @roster.settle(@limits)
 }
 
 // Says that the set has no items but those that have been listed.
@@ -327,69 +354,37 @@ pub fn PartialSet.close(edit self) fails Contradiction {
     ((old self).allows(members) and members.all(item => (old self).lists(item)))
       == (succeeds and @allows(members))
   } by {
-    if (old @roster).allows(members) { size_is_bounded(old @roster, members) }
+    if (old @roster).replies_allow(members) { size_is_bounded(old @roster, members) }
   }
 
   claim if fails {
     fails :no_size_fits(fewest, most)
-      and fewest == @limits.at_least
+      and fewest == @sizes().at_least
       and most == @certain().size + @possible().size
   }
 
-  @limits = common_sizes(@limits, @roster.sizes_if_closed())
+  check_fit(@roster.sizes_if_closed(), @limits)
   @roster.close()
-  settle(edit @roster, edit @limits)
+  @roster.settle(@limits)
 }
 
-fn settled<T: Key + Copy + Owned>(take roster: Roster<T>, wanted: Limits) -> PartialSet<T> {
-  claim if succeeds { result.roster.keeps_answers_of(old roster) }
+fn settled<T: Key + Copy + Owned>(take roster: Roster<T>, limits: Limits) -> PartialSet<T> {
   claim if succeeds { result.roster.lists_same_as(old roster) }
 
   claim every members: Set<T> {
-    (wanted.has(members.size) and (old roster).allows(members))
+    (limits.has(members.size) and (old roster).replies_allow(members))
       == (succeeds and result.allows(members))
   }
 
-  prove every members: Set<T> {
-    if roster.allows(members) { roster.sizes().has(members.size) }
-  } by {
-    size_is_bounded(roster, members)
-  }
-
-  var limits = common_sizes(roster.sizes(), wanted)
-  settle(edit roster, edit limits)
+  check_fit(roster.sizes(), limits)
+  roster.settle(limits)
   PartialSet { roster, limits }
 }
 
-fn common_sizes(a: Limits, b: Limits) -> Limits fails Contradiction {
-  common = a.intersection(b)
+// Fails unless one of the sizes that the replies can make is within the limits.
+fn check_fit(sizes: Limits, limits: Limits) fails Contradiction {
+  common = sizes.intersection(limits)
   if common.at_most is some(most) and most < common.at_least {
     fail :no_size_fits(common.at_least, most)
-  }
-
-  common
-}
-
-// Lets the roster narrow the limits, and the limits decide the doubtful items. A limit treats all
-// of those alike, so it decides either all of them or none.
-fn settle<T: Key + Copy + Owned>(edit roster: Roster<T>, edit limits: Limits) {
-  proved require not limits.intersection(roster.sizes()).is_empty()
-  claim roster.is_settled(limits) and roster.keeps_answers_of(old roster)
-  claim roster.lists_same_as(old roster)
-
-  claim every members: Set<T> {
-    (limits.has(members.size) and roster.allows(members))
-      == ((old limits).has(members.size) and (old roster).allows(members))
-  } by {
-    if (old roster).allows(members) { size_is_bounded(old roster, members) }
-  }
-
-  limits = limits.intersection(roster.sizes())
-  if not roster.has_doubts() { return }
-
-  if limits.at_most == roster.certain_count {
-    roster.exclude_doubtful()
-  } else if roster.sizes().at_most == limits.at_least {
-    roster.include_possible()
   }
 }

@@ -157,6 +157,14 @@ test "equality ignores the order of the items, but not which are listed" {
   expect pair != without_cy and pair.is_same_as(without_cy) == :yes
 }
 
+test "equality doesn't tell a forced answer from a told one" {
+  full = Names.new(["Ann"], ["Bo"], at_most: 1, is_open: true)
+  expect full == Names.new(["Ann"], excluded: ["Bo"])
+  expect Names.new(possible: ["Ann", "Bo"], at_least: 2) == Names.exactly(["Ann", "Bo"])
+  expect [full] == [Names.new(["Ann"], excluded: ["Bo"], at_most: 9)]
+  expect full != Names.new(["Ann"], excluded: ["Cy"])
+}
+
 type Fact = include(Item) | exclude(Item) | at_least(Limit) | at_most(Limit) | close
 
 fn learn(edit set: PartialSet<Int>, fact: Fact) {

@@ -1,33 +1,57 @@
-// What's known about each item on its own, without regard to limits on size.
+// Each item's reply, and what's known about it once the limits on size have had their say.
 
 part proofs/roster
 
 import ./answer { Answer }
 import ./limits { Limits }
 
-// Items that aren't listed may be members if the roster is open, and otherwise aren't. The counts
-// are kept so that recording one answer takes constant time.
+// A *reply* is what the roster was told about an item: in (:yes), out (:no) or maybe (:unknown).
+// Limits treat every maybe alike, so what they force is kept once, and no reply is overwritten.
+// That and the counts let a reply change in constant time.
 pub type Roster<T: Key + Copy + Owned> {
   pub readonly listed: Map<T, Answer>,
-  pub readonly is_open: Bool,
-  pub readonly certain_count: Size,
-  pub readonly possible_count: Size,
+  pub readonly is_told_open: Bool,
+  pub readonly in_count: Size,
+  pub readonly maybe_count: Size,
+  pub readonly forced: Answer,
 }
-  claim @certain_count == @listed.values().count(answer => answer == :yes)
-  claim @possible_count == @listed.values().count(answer => answer == :unknown)
+  claim @in_count == @listed.values().count(reply => reply == :yes)
+  claim @maybe_count == @listed.values().count(reply => reply == :unknown)
+  claim not (@is_told_open and @forced == :yes)
 
 pub fn Roster.new(is_open: Bool) -> Roster<T> {
-  Roster { listed: Map(), is_open, certain_count: 0, possible_count: 0 }
+  Roster { listed: Map(), is_told_open: is_open, in_count: 0, maybe_count: 0, forced: :unknown }
 }
 
-pub fn Roster.has(self, item: T) -> Answer { @listed.get(item) else @has_unlisted() }
+pub fn Roster.reply(self, item: T) -> Answer {
+  @listed.get(item) else if @is_told_open { :unknown } else { :no }
+}
+
+// The answer for an item that has this reply.
+pub fn Roster.decide(self, reply: Answer) -> Answer { more_definite(reply, @forced) }
+
+fn more_definite(a: Answer, b: Answer) -> Answer {
+  if a == :unknown { b } else { a }
+}
+
+pub fn Roster.has(self, item: T) -> Answer { @decide(@reply(item)) }
 
 // The answer for any one item that isn't listed.
 pub fn Roster.has_unlisted(self) -> Answer {
-  if @is_open { :unknown } else { :no }
+  if @is_open() { :unknown } else { :no }
 }
 
-pub fn Roster.has_doubts(self) -> Bool { @is_open or @possible_count > 0 }
+pub fn Roster.is_open(self) -> Bool { @is_told_open and @forced == :unknown }
+
+pub fn Roster.certain_count(self) -> Size {
+  if @forced == :yes { add_count(@in_count, @maybe_count) } else { @in_count }
+}
+
+pub fn Roster.possible_count(self) -> Size {
+  if @forced == :unknown { @maybe_count } else { 0 }
+}
+
+pub fn Roster.has_doubts(self) -> Bool { @is_open() or @possible_count() > 0 }
 
 // Only the claims about the counts show that a sum fits. An importer checks generic code again
 // without them, and couldn't be released, so the sum has to be in a function that isn't generic.
@@ -38,34 +62,50 @@ fn add_count(count: Size, change: Int) -> Size {
 }
 
 pub fn Roster.items_with(self, wanted: Answer) -> List<T> {
-  claim result.size == @listed.values().count(answer => answer == wanted)
+  claim result.size == @listed.values().count(reply => @decide(reply) == wanted)
   claim result.all_distinct(item => item)
   claim every item: T {
     result.has(item) == (@listed.has(item) and @has(item) == wanted)
   }
 
-  @listed.filter_map((item, answer) => if answer == wanted { item } else { none })
+  @listed.filter_map((item, reply) => if @decide(reply) == wanted { item } else { none })
 }
 
-// The sizes from leaving every doubtful item out to letting them all in.
+// The sizes from leaving every maybe out to letting them all in.
 pub fn Roster.sizes(self) -> Limits {
-  if @is_open { Limits { at_least: @certain_count, at_most: none } } else { @sizes_if_closed() }
+  if @is_told_open { Limits { at_least: @in_count, at_most: none } } else { @sizes_if_closed() }
 }
 
 pub fn Roster.sizes_if_closed(self) -> Limits {
-  Limits { at_least: @certain_count, at_most: add_count(@certain_count, @possible_count) }
+  Limits { at_least: @in_count, at_most: add_count(@in_count, @maybe_count) }
 }
+
+// What these limits make of every maybe, listed or not.
+pub fn Roster.forced_by(self, limits: Limits) -> Answer {
+  if not @is_told_open and @maybe_count == 0 {
+    :unknown
+  } else if limits.at_most == @in_count {
+    :no
+  } else if @sizes().at_most == limits.at_least {
+    :yes
+  } else {
+    :unknown
+  }
+}
+
+// Forces what these limits do, in place of whatever was forced before.
+pub fn Roster.settle(edit self, limits: Limits) { @forced = @forced_by(limits) }
 
 // The limits have at least one size, and only ones that the roster can reach. If any item is in
 // doubt, they leave room to add it to the certain members, and can also be met without it.
 pub spec fn Roster.is_settled(self, limits: Limits) -> Bool {
-  candidates = @certain_count + @possible_count
-  is_reachable = @is_open or limits.at_most is some(most) and most <= candidates
-  can_add = limits.at_most != @certain_count
-  can_omit = @is_open or limits.at_least < candidates
+  candidates = @certain_count() + @possible_count()
+  is_reachable = @is_open() or limits.at_most is some(most) and most <= candidates
+  can_add = limits.at_most != @certain_count()
+  can_omit = @is_open() or limits.at_least < candidates
 
   limits.spans(limits.at_least)
-    and @certain_count <= limits.at_least
+    and @certain_count() <= limits.at_least
     and is_reachable
     and (not @has_doubts() or can_add and can_omit)
 }
@@ -74,7 +114,20 @@ pub fn Roster.allows(self, members: Set<T>) -> Bool {
   claim result == every item: T { @has(item).allows(members.has(item)) }
 
   members.all(item => @has(item) != :no)
-    and @listed.all((item, answer) => answer != :yes or members.has(item))
+    and @listed.all((item, reply) => @decide(reply) != :yes or members.has(item))
+}
+
+pub spec fn Roster.replies_allow(self, members: Set<T>) -> Bool {
+  every item: T { @reply(item).allows(members.has(item)) }
+}
+
+// Whether both rosters list the same items, with the same answers.
+pub fn Roster.has_same_listed_answers(self, other: Roster<T>) -> Bool {
+  @listed.size == other.listed.size
+    and @listed.all(
+      (item, reply) => other.listed.get(item) is some(theirs)
+        and other.decide(theirs) == @decide(reply)
+    )
 }
 
 // The items that are certain here and that the other roster excludes.
@@ -82,68 +135,32 @@ pub fn Roster.denied_by(self, other: Roster<T>) -> List<T> {
   @items_with(:yes).filter(item => other.has(item) == :no)
 }
 
-// Lists an item with this answer, in place of any that it had.
-pub fn Roster.record(edit self, item: T, answer: Answer) {
-  claim @is_open == old @is_open and @listed.get(item) == answer
+// Lists an item with this reply, in place of any that it had.
+pub fn Roster.record(edit self, item: T, reply: Answer) {
+  claim @is_told_open == old @is_told_open and @listed.get(item) == reply
   claim every other: T {
     other == item or @listed.get(other) == (old @listed).get(other)
   }
 
-  previous = @listed.put(item, answer)
-  @certain_count = add_count(@certain_count, Int(answer == :yes) - Int(previous == :yes))
-  @possible_count = add_count(@possible_count, Int(answer == :unknown) - Int(previous == :unknown))
+  previous = @listed.put(item, reply)
+  @in_count = add_count(@in_count, Int(reply == :yes) - Int(previous == :yes))
+  @maybe_count = add_count(@maybe_count, Int(reply == :unknown) - Int(previous == :unknown))
 }
 
-// Gives this answer to those of the items that aren't listed yet.
-pub fn Roster.add_unlisted(edit self, items: [T], answer: Answer) {
-  claim @is_open == old @is_open
+// Gives this reply to those of the items that aren't listed yet.
+pub fn Roster.add_unlisted(edit self, items: [T], reply: Answer) {
+  claim @is_told_open == old @is_told_open
   claim every item: T {
     @listed.get(item)
-      == ((old @listed).get(item) else if items.has(item) { some(answer) } else { none })
+      == ((old @listed).get(item) else if items.has(item) { some(reply) } else { none })
   }
 
   for item in items {
-    if not @listed.has(item) { @record(item, answer) }
+    if not @listed.has(item) { @record(item, reply) }
   }
 }
 
-pub fn Roster.close(edit self) { @is_open = false }
-
-// The next two visit every listed item. Each needs a doubt and leaves none, so a set pays for one
-// of them only once, which keeps adding a fact to constant time, amortized.
-
-// Makes every listed item that's in doubt certain.
-internal fn Roster.include_possible(edit self) {
-  require not @is_open
-  proved require @has_doubts()
-  claim not @has_doubts() and @lists_same_as(old self)
-  claim every item: T {
-    @has(item) == if (old self).has(item) == :no { :no } else { :yes }
-  }
-
-  for _, edit answer in @listed {
-    if answer == :unknown { answer = :yes }
-  }
-
-  @certain_count = add_count(@certain_count, @possible_count)
-  @possible_count = 0
-}
-
-// Excludes every item that's in doubt, whether it's listed or not.
-internal fn Roster.exclude_doubtful(edit self) {
-  proved require @has_doubts()
-  claim not @has_doubts() and @lists_same_as(old self)
-  claim every item: T {
-    @has(item) == if (old self).has(item) == :yes { :yes } else { :no }
-  }
-
-  for _, edit answer in @listed {
-    if answer == :unknown { answer = :no }
-  }
-
-  @possible_count = 0
-  @is_open = false
-}
+pub fn Roster.close(edit self) { @is_told_open = false }
 
 // The items that either roster lists, once each.
 pub fn Roster.listed_with(self, other: Roster<T>) -> List<T> {
@@ -155,27 +172,48 @@ pub fn Roster.listed_with(self, other: Roster<T>) -> List<T> {
   @listed.keys() + other.listed.keys().filter(item => not @listed.has(item))
 }
 
-// Lists the items of both rosters, and gives every item the answer that the rule makes of its two.
+fn Roster.of(items: [T], is_open: Bool, reply_for: pure fn(T) -> Answer) -> Roster<T> {
+  claim result.is_told_open == is_open and result.forced == :unknown
+  claim every item: T {
+    result.listed.get(item) == if items.has(item) { reply_for(item) } else { none }
+  }
+
+  var roster = Roster<T>.new(is_open)
+  for at, item in items {
+    invariant every done: T {
+      roster.listed.get(done) == if items[..at].has(done) { reply_for(done) } else { none }
+    }
+
+    roster.record(item, reply_for(item))
+  }
+
+  roster
+}
+
+// Lists the items of both rosters, each with the more definite of its two replies.
+pub fn Roster.pool(self, other: Roster<T>) -> Roster<T> {
+  Roster.of(
+    @listed_with(other),
+    @is_told_open and other.is_told_open,
+    item => more_definite(@reply(item), other.reply(item)),
+  )
+}
+
+// Lists the items of both rosters, and gives every item the reply that the rule makes of its two
+// answers.
 pub fn Roster.combine(
   self,
   other: Roster<T>,
   rule: pure fn(Answer, Answer) -> Answer,
 ) -> Roster<T> {
   require rule(@has_unlisted(), other.has_unlisted()) != :yes
-  claim result.is_combination(self, other, rule)
+  claim result.is_combination(self, other, rule) and result.forced == :unknown
 
-  var combined = Roster<T>.new(is_open: rule(@has_unlisted(), other.has_unlisted()) == :unknown)
-  items = @listed_with(other)
-  for at, item in items {
-    invariant every done: T {
-      combined.listed.get(done)
-        == if items[..at].has(done) { rule(@has(done), other.has(done)) } else { none }
-    }
-
-    combined.record(item, rule(@has(item), other.has(item)))
-  }
-
-  combined
+  Roster.of(
+    @listed_with(other),
+    rule(@has_unlisted(), other.has_unlisted()) == :unknown,
+    item => rule(@has(item), other.has(item)),
+  )
 }
 
 pub spec fn Roster.is_combination(

@@ -69,8 +69,8 @@ spec fn Overlap.follow(self, left: Roster<Int>, right: Roster<Int>, plan: Plan) 
   opaque
 
   require @counts(left, right), @can_follow(plan)
-  claim agrees(left, result.x) and result.x.size() == left.certain_count + plan.left.total()
-  claim agrees(right, result.y) and result.y.size() == right.certain_count + plan.right.total()
+  claim agrees(left, result.x) and result.x.size() == left.certain_count() + plan.left.total()
+  claim agrees(right, result.y) and result.y.size() == right.certain_count() + plan.right.total()
   claim result.x.intersection(result.y).size()
     == @both_certain + plan.left.covered + plan.right.covered + plan.matched
 
@@ -97,9 +97,9 @@ spec fn Overlap.follow(self, left: Roster<Int>, right: Roster<Int>, plan: Plan) 
 
 proof fn certain_counts_add_up(overlap: Overlap, left: Roster<Int>, right: Roster<Int>) {
   require overlap.counts(left, right)
-  claim left.certain_count
+  claim left.certain_count()
     == overlap.both_certain + overlap.left.certain_alone + overlap.right.doubtful_covered
-  claim right.certain_count
+  claim right.certain_count()
     == overlap.both_certain + overlap.right.certain_alone + overlap.left.doubtful_covered
 
   items = left.listed_with(right)
@@ -130,8 +130,8 @@ pub spec fn Overlap.is_of(
 ) -> Bool {
   @counts(left, right)
     and @has_choices()
-    and @left.has_limits(left_limits, left.certain_count)
-    and @right.has_limits(right_limits, right.certain_count)
+    and @left.has_limits(left_limits, left.certain_count())
+    and @right.has_limits(right_limits, right.certain_count())
 }
 
 pub proof fn union_sizes_are_reached(

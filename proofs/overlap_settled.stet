@@ -4,8 +4,8 @@ part of overlap
 
 // Whether these are the roster's numbers of certain and doubtful items.
 spec fn has_counts<T: Key + Copy + Owned>(roster: Roster<T>, certain: Int, doubtful: Int) -> Bool {
-  roster.certain_count == certain
-    and if roster.is_open { doubtful >= endless } else { doubtful == roster.possible_count }
+  roster.certain_count() == certain
+    and if roster.is_open() { doubtful >= endless } else { doubtful == roster.possible_count() }
 }
 
 // A settled set with any doubts is free to make a pick, and free to pass one over.
@@ -42,8 +42,8 @@ pub proof fn settled_sides_have_choices<T: Key + Copy + Owned>(
   right_limits: Limits,
 ) {
   require overlap.counts(left, right)
-  require overlap.left.has_limits(left_limits, left.certain_count),
-    overlap.right.has_limits(right_limits, right.certain_count)
+  require overlap.left.has_limits(left_limits, left.certain_count()),
+    overlap.right.has_limits(right_limits, right.certain_count())
   require left.is_settled(left_limits), right.is_settled(right_limits)
   claim overlap.has_choices()
 

@@ -145,8 +145,8 @@ pub proof fn sizes_are_sound<T: Key + Copy + Owned>(
   y: Set<T>,
 ) {
   require overlap.counts(left, right)
-  require overlap.left.has_limits(left_limits, left.certain_count),
-    overlap.right.has_limits(right_limits, right.certain_count)
+  require overlap.left.has_limits(left_limits, left.certain_count()),
+    overlap.right.has_limits(right_limits, right.certain_count())
   require left.allows(x), left_limits.has(x.size), right.allows(y), right_limits.has(y.size)
   claim overlap.has_room(x.size, y.size, x.count(item => y.has(item)))
 

@@ -1,30 +1,30 @@
 part of roster
 
-// An allowed set's size is among the roster's sizes, and at either end there's only one such set.
+// A set that fits the replies has one of the roster's sizes, and at either end there's only one.
 pub proof fn size_is_bounded<T: Key + Copy + Owned>(roster: Roster<T>, members: Set<T>) {
-  require roster.allows(members)
+  require roster.replies_allow(members)
   claim roster.sizes().has(members.size)
   claim if members.all(item => roster.listed.has(item)) {
     roster.sizes_if_closed().has(members.size)
   }
 
-  claim if members.size == roster.certain_count {
-    every item in members { roster.has(item) == :yes }
+  claim if members.size == roster.in_count {
+    every item in members { roster.reply(item) == :yes }
   }
 
-  claim if not roster.is_open and members.size == roster.certain_count + roster.possible_count {
-    every item: T { members.has(item) == (roster.has(item) != :no) }
+  claim if not roster.is_told_open and members.size == roster.in_count + roster.maybe_count {
+    every item: T { members.has(item) == (roster.reply(item) != :no) }
   }
 
   entries = roster.listed.entry_list()
   certain = entries.filter(entry => entry.value == :yes)
-  prove certain.size == roster.certain_count
+  prove certain.size == roster.in_count
   pigeonhole(certain, entry => entry.key, members.keys())
   if members.all(item => roster.listed.has(item)) {
     candidates = entries.filter(entry => entry.value != :no).map(entry => entry.key)
-    prove candidates.size == roster.certain_count + roster.possible_count
+    prove candidates.size == roster.in_count + roster.maybe_count
     prove every item: T {
-      candidates.has(item) == (roster.listed.has(item) and roster.has(item) != :no)
+      candidates.has(item) == (roster.listed.has(item) and roster.reply(item) != :no)
     }
 
     pigeonhole(members.keys(), item => item, candidates)
@@ -48,16 +48,17 @@ pub proof fn size_is_count<T: Key + Copy + Owned>(
 // A roster's counts are the same over any list that has each of its listed items once.
 pub proof fn counts_over<T: Key + Copy + Owned>(roster: Roster<T>, items: [T]) {
   require items.all_distinct(item => item), every item, _ in roster.listed { items.has(item) }
-  claim roster.certain_count == items.count(item => roster.has(item) == :yes)
-  claim if not roster.is_open {
-    roster.possible_count == items.count(item => roster.has(item) == :unknown)
+  claim roster.certain_count() == items.count(item => roster.has(item) == :yes)
+  claim if not roster.is_open() {
+    roster.possible_count() == items.count(item => roster.has(item) == :unknown)
   }
 
   entries = roster.listed.entry_list()
-  certain = entries.filter(entry => entry.value == :yes).map(entry => entry.key)
+  certain = entries.filter(entry => roster.decide(entry.value) == :yes).map(entry => entry.key)
   size_is_count(certain, items, item => roster.has(item) == :yes)
-  if not roster.is_open {
-    possible = entries.filter(entry => entry.value == :unknown).map(entry => entry.key)
+  if not roster.is_open() {
+    possible =
+      entries.filter(entry => roster.decide(entry.value) == :unknown).map(entry => entry.key)
     size_is_count(possible, items, item => roster.has(item) == :unknown)
   }
 }
