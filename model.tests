@@ -145,6 +145,31 @@ pub fn expect_exactly(built: PartialSet<Int>?, worlds: [Int]) {
   expect all_worlds.filter(world => set.allows(members_of(world))) == worlds
 }
 
+pub fn Description.reply(self, item: Int) -> Answer {
+  match @mentions.get(item) else :unlisted {
+    :certain => :yes
+    :possible => :unknown
+    :excluded => :no
+    :unlisted => if @is_open { :unknown } else { :no }
+  }
+}
+
+// Expects the set to have been told just this, and to answer as a new one made from it would.
+pub fn expect_told(set: PartialSet<Int>, told: Description) {
+  for item in 0..item_count { expect set.reply(item) == told.reply(item) }
+  expect set.told_limits().at_least == told.at_least
+  expect set.told_limits().at_most == told.at_most.map(most => Size(most))
+  expect set.is_told_open() == told.is_open
+
+  worlds = told.worlds()
+  maybes = told.items(:possible)
+  expect set.forced_in().sorted() == maybes.filter(item => worlds.all(world => is_in(item, world)))
+  expect set.forced_out().sorted()
+    == maybes.filter(item => not worlds.any(world => is_in(item, world)))
+  expect_exactly(set, worlds)
+  expect told.build() == set
+}
+
 // Every result of an operation on one world from each list.
 pub fn results(left: [Int], right: [Int], operation: fn(Int, Int) -> Int) -> List<Int> {
   var is_seen = List.filled(1 << item_count, false), found = List<Int>()

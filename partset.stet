@@ -132,6 +132,17 @@ pub fn PartialSet.sizes(self) -> Limits {
   @limits.intersection(@roster.sizes())
 }
 
+// The next three read what the set was told, and leave out what its limits only force. A reply is
+// in (:yes), out (:no) or maybe (:unknown). An unlisted item's is maybe if the set was told open,
+// and otherwise out.
+pub fn PartialSet.reply(self, item: T) -> Answer { @roster.reply(item) }
+pub fn PartialSet.told_limits(self) -> Limits { @limits }
+pub fn PartialSet.is_told_open(self) -> Bool { @roster.is_told_open }
+
+// These two give the listed items whose reply is maybe, but which the limits have decided.
+pub fn PartialSet.forced_in(self) -> List<T> { @roster.items_forced(:yes) }
+pub fn PartialSet.forced_out(self) -> List<T> { @roster.items_forced(:no) }
+
 // Whether the set could turn out to have just these members.
 pub fn PartialSet.allows(self, members: Set<T>) -> Bool {
   @sizes().has(members.size) and @roster.allows(members)

@@ -71,6 +71,11 @@ pub fn Roster.items_with(self, wanted: Answer) -> List<T> {
   @listed.filter_map((item, reply) => if @decide(reply) == wanted { item } else { none })
 }
 
+pub fn Roster.items_forced(self, wanted: Answer) -> List<T> {
+  if @forced != wanted { return [] }
+  @listed.filter_map((item, reply) => if reply == :unknown { item } else { none })
+}
+
 // The sizes from leaving every maybe out to letting them all in.
 pub fn Roster.sizes(self) -> Limits {
   if @is_told_open { Limits { at_least: @in_count, at_most: none } } else { @sizes_if_closed() }

@@ -1,0 +1,134 @@
+// What a description is told, as opposed to what its limits force.
+
+import ./model { Description, Item, Limit, Mention, expect_told, numbers_below, refusal }
+import ./partset { Answer, Limits, PartialSet }
+
+type Names = PartialSet<Text>
+
+fn sizes(at_least: Size, at_most: Size?) -> Limits { Limits { at_least, at_most } }
+
+test "a new description is told just what it's given" (description: Description) {
+  expect_told(description.build() else return, description)
+}
+
+test "a set that's fully known, or not known at all, is told no limits" {
+  pair = Names.exactly(["Ann", "Bo"])
+  expect pair.reply("Ann") == :yes and pair.reply("Zed") == :no and not pair.is_told_open()
+  expect pair.told_limits() == sizes(0, none) and pair.forced_in() == []
+  expect Names.unknown().is_told_open() and Names.unknown().told_limits() == sizes(0, none)
+}
+
+test "forced items come in listing order" {
+  expect Names.new(["Bo"], ["Di", "Ann", "Cy"], at_least: 4).forced_in() == ["Di", "Ann", "Cy"]
+  expect Names.new(["Bo"], ["Di", "Ann", "Cy"], at_most: 1).forced_out() == ["Di", "Ann", "Cy"]
+}
+
+table mention_of(reply: Answer) -> Mention {
+  :yes     => :certain
+  :no      => :excluded
+  :unknown => :possible
+}
+
+fn lower_of(a: Limit?, b: Limit?) -> Limit? {
+  if a is some(x) and b is some(y) { min(x, y) } else { a else b }
+}
+
+type Step = include(Item) | exclude(Item) | limit_size(Limit, Limit?) | close
+
+fn take_step(edit set: PartialSet<Int>, step: Step) {
+  match step {
+    :include(item) => set.include(item)
+    :exclude(item) => set.exclude(item)
+    :limit_size(fewest, most) => set.limit_size(fewest, most.map(size => Size(size)))
+    :close => set.close()
+  }
+}
+
+// What a set has been told after the step, if that's accepted.
+fn told_after(before: Description, step: Step) -> Description {
+  var told = before
+  match step {
+    :include(item) => told.mentions[item] = :certain
+    :exclude(item) => told.mentions[item] = :excluded
+    :limit_size(fewest, most) => {
+      told.at_least = max(told.at_least, fewest)
+      told.at_most = lower_of(told.at_most, most)
+    }
+    :close => told.is_open = false
+  }
+
+  told
+}
+
+// Unlike a change, a fact can't overturn a reply.
+fn goes_against_reply(told: Description, step: Step) -> Bool {
+  step is :include(item) and told.reply(item) == :no
+    or step is :exclude(item) and told.reply(item) == :yes
+}
+
+fn check_steps(take set: PartialSet<Int>, start: Description, steps: [Step]) {
+  var told = start
+  for step in steps {
+    wanted = told_after(told, step)
+    if goes_against_reply(told, step) or wanted.worlds().is_empty() {
+      expected = if step is :include(_) | :exclude(_) {
+        :in_and_out
+      } else {
+        refusal(() => { _ = wanted.describe() })
+      }
+
+      expect refusal(() => take_step(edit set, step)) == expected
+    } else {
+      take_step(edit set, step)
+      told = wanted
+    }
+
+    expect_told(set, told)
+  }
+}
+
+test "each step tells just what it names, or is refused" (start: Description, steps: [Step]) {
+  check_steps(start.build() else return, start, steps)
+}
+
+fn pooled(a: Description, b: Description) -> Description {
+  var both = Description {
+    ..a,
+    at_least: max(a.at_least, b.at_least),
+    at_most: lower_of(a.at_most, b.at_most),
+    is_open: a.is_open and b.is_open,
+  }
+
+  for item, edit mention in both.mentions {
+    if mention == :unlisted and b.mentions[item] == :unlisted { continue }
+    mention = mention_of(if b.reply(item) == :unknown { a.reply(item) } else { b.reply(item) })
+  }
+
+  both
+}
+
+test "a merge pools what both sides were told" (a: Description, b: Description, steps: [Step]) {
+  left = a.build() else return
+  right = b.build() else return
+  merged = left.merge(right) catch _ { return }
+  expect_told(merged, pooled(a, b))
+  check_steps(merged, pooled(a, b), steps)
+}
+
+test "an operation's result is told its items, and only limits that they don't imply" (
+  a: Description,
+  b: Description,
+) {
+  left = a.build() else return
+  right = b.build() else return
+  for set in [left.union(right), left.intersection(right), left.difference(right)] {
+    for item in numbers_below(5) { expect set.reply(item) == set.has(item) }
+    expect set.is_told_open() == set.is_open() and set.forced_in() + set.forced_out() == []
+
+    Limits { at_least, at_most } = set.sizes()
+    candidates = set.certain().size + set.possible().size
+    is_tighter = at_most is some(most) and (set.is_open() or most < candidates)
+    expect set.told_limits().at_least == if at_least > set.certain().size { at_least } else { 0 }
+    expect set.told_limits().at_most == if is_tighter { at_most } else { none }
+  }
+}
