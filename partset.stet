@@ -379,6 +379,22 @@ pub fn PartialSet.close(edit self) fails Contradiction {
   @roster.settle(@limits)
 }
 
+// Unlike a fact, a change can undo what was told. If no set would fit, it fails as `new` would,
+// and nothing changes.
+
+// Gives the item this reply, whatever it had. An unlisted one is listed last, even in a closed set.
+pub fn PartialSet.change_reply(edit self, item: T, reply: Answer) fails Contradiction {
+  @change_replies([(item, reply)])
+}
+
+// Only the end result has to fit, and a repeated item's last reply counts.
+pub fn PartialSet.change_replies(edit self, replies: [(T, Answer)]) fails Contradiction {
+  changes = Map.of(replies, pair => pair)
+  check_fit(@roster.sizes_after(changes), @limits)
+  @roster.record_all(changes)
+  @roster.settle(@limits)
+}
+
 fn settled<T: Key + Copy + Owned>(take roster: Roster<T>, limits: Limits) -> PartialSet<T> {
   claim if succeeds { result.roster.lists_same_as(old roster) }
 

@@ -394,6 +394,19 @@ test "an item keeps its place as facts are added" (start: Lists, facts: [Fact]) 
   }
 }
 
+test "an item keeps its place as replies change" (
+  start: Lists,
+  at_most: Limit,
+  steps: [List<(Int, Answer)>],
+) {
+  var set = start.build(), order = start.order()
+  set.limit_size(at_most: set.certain().size + at_most)
+  for replies in steps {
+    if refusal(() => set.change_replies(replies)) is none { order += replies.map(pair => pair.0) }
+    expect_order(set, order)
+  }
+}
+
 test "items that a size limit decides keep their places" {
   var full = Names.new(["Cy"], ["Di", "Ann"], ["Bo"]), needed = copy full
   full.limit_size(at_most: 1)

@@ -77,12 +77,28 @@ pub fn Roster.items_forced(self, wanted: Answer) -> List<T> {
 }
 
 // The sizes from leaving every maybe out to letting them all in.
-pub fn Roster.sizes(self) -> Limits {
-  if @is_told_open { Limits { at_least: @in_count, at_most: none } } else { @sizes_if_closed() }
+pub fn Roster.sizes(self) -> Limits { sizes_of(@in_count, @maybe_count, @is_told_open) }
+
+pub fn Roster.sizes_if_closed(self) -> Limits { sizes_of(@in_count, @maybe_count, is_open: false) }
+
+// The sizes if these replies were recorded. It only visits the changes.
+pub fn Roster.sizes_after(self, changes: Map<T, Answer>) -> Limits {
+  sizes_of(
+    add_count(@in_count, @gain(changes, :yes)),
+    add_count(@maybe_count, @gain(changes, :unknown)),
+    @is_told_open,
+  )
 }
 
-pub fn Roster.sizes_if_closed(self) -> Limits {
-  Limits { at_least: @in_count, at_most: add_count(@in_count, @maybe_count) }
+// How many more listed items would have this reply after the changes.
+fn Roster.gain(self, changes: Map<T, Answer>, wanted: Answer) -> Int {
+  changes.count((_, reply) => reply == wanted)
+    - changes.count((item, _) => @listed.get(item) == wanted)
+}
+
+fn sizes_of(in_count: Size, maybe_count: Size, is_open: Bool) -> Limits {
+  at_most: Size? = if is_open { none } else { add_count(in_count, maybe_count) }
+  Limits { at_least: in_count, at_most }
 }
 
 // What these limits make of every maybe, listed or not.
@@ -150,6 +166,10 @@ pub fn Roster.record(edit self, item: T, reply: Answer) {
   previous = @listed.put(item, reply)
   @in_count = add_count(@in_count, Int(reply == :yes) - Int(previous == :yes))
   @maybe_count = add_count(@maybe_count, Int(reply == :unknown) - Int(previous == :unknown))
+}
+
+pub fn Roster.record_all(edit self, changes: Map<T, Answer>) {
+  for item, reply in changes { @record(item, reply) }
 }
 
 // Gives this reply to those of the items that aren't listed yet.

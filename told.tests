@@ -23,6 +23,89 @@ test "forced items come in listing order" {
   expect Names.new(["Bo"], ["Di", "Ann", "Cy"], at_most: 1).forced_out() == ["Di", "Ann", "Cy"]
 }
 
+fn full_dinner() -> Names {
+  var dinner = Names.new(["Ann", "Bo", "Cy"], ["Di", "Ed", "Flo", "Gus", "Hal"], at_most: 6)
+  for name in ["Di", "Ed", "Flo"] { dinner.include(name) }
+  dinner.exclude("Gus")
+  dinner
+}
+
+test "a cancellation frees a seat for whoever was only shut out" {
+  var dinner = full_dinner()
+  expect dinner.excluded() == ["Gus", "Hal"] and dinner.forced_out() == ["Hal"]
+  expect dinner.reply("Gus") == :no and dinner.reply("Hal") == :unknown
+
+  dinner.change_reply("Ann", :no)
+  expect dinner.certain() == ["Bo", "Cy", "Di", "Ed", "Flo"] and dinner.possible() == ["Hal"]
+  expect dinner.excluded() == ["Ann", "Gus"] and dinner.sizes() == sizes(5, 6)
+  expect dinner.forced_in() == [] and dinner.forced_out() == []
+}
+
+test "a full table takes a guest only in the same step as another leaves" {
+  var dinner = full_dinner()
+  expect dinner.include("Hal") fails :in_and_out
+  expect dinner.change_reply("Hal", :yes) fails :no_size_fits(7, 6)
+  expect dinner.reply("Hal") == :unknown
+
+  dinner.change_replies([("Hal", :yes), ("Ann", :no)])
+  expect dinner.certain() == ["Bo", "Cy", "Di", "Ed", "Flo", "Hal"]
+}
+
+test "guests who were forced in are in doubt again once another could come" {
+  var trio = Names.new(possible: ["Ann", "Bo", "Cy"], at_least: 3)
+  expect trio.forced_in() == ["Ann", "Bo", "Cy"]
+
+  trio.include("Ann")
+  trio.limit_size(at_most: 3)
+  expect trio.forced_in() == ["Bo", "Cy"]
+  expect trio.change_reply("Bo", :no) fails :no_size_fits(3, 2)
+
+  trio.change_reply("Di", :unknown)
+  expect trio.certain() == ["Ann"] and trio.possible() == ["Bo", "Cy", "Di"]
+  expect trio.sizes() == sizes(3, 3)
+}
+
+test "an open set that filled up opens again when there's room" {
+  var car = Names.new(["Ann"], at_most: 1, is_open: true)
+  expect not car.is_open() and car.is_told_open()
+  expect car.has("Zed") == :no and car.reply("Zed") == :unknown
+
+  car.change_reply("Ann", :unknown)
+  expect car.is_open() and car.has("Zed") == :unknown and car.sizes() == sizes(0, 1)
+}
+
+test "a merge isn't told what was only forced" {
+  cy = Names.new(possible: ["Cy"], is_open: true)
+  var open = Names.new(["Ann"], ["Bo"], at_most: 1, is_open: true).merge(cy)
+  expect open.forced_out() == ["Bo", "Cy"]
+  open.change_reply("Ann", :no)
+  expect open.is_open() and open.possible() == ["Bo", "Cy"] and open.sizes() == sizes(0, 1)
+
+  var closed = Names.new(["Ann"], ["Bo"], at_most: 1).merge(cy)
+  expect closed.reply("Cy") == :no
+  closed.change_reply("Ann", :no)
+  expect closed.possible() == ["Bo"]
+}
+
+test "a union's replies change apart from its operands'" {
+  ann = Names.exactly(["Ann"])
+  var pair = ann.union(Names.exactly(["Bo"]))
+  expect pair.told_limits() == sizes(0, none)
+  pair.change_reply("Ann", :no)
+  expect pair.certain() == ["Bo"] and pair.is_fully_known() and ann.has("Ann") == :yes
+
+  plus_one = ann.union(Names.new(possible: ["Bo", "Cy"], at_most: 1))
+  expect plus_one.sizes() == sizes(1, 2) and plus_one.told_limits() == sizes(0, 2)
+}
+
+test "a repeated item gets its last reply and its first place" {
+  var car = Names.new(["Ann"], at_most: 2)
+  car.change_replies([("Cy", :no), ("Bo", :yes), ("Bo", :unknown), ("Cy", :yes), ("Cy", :unknown)])
+  expect car.possible() == ["Cy", "Bo"]
+  expect car.change_replies([("Di", :no), ("Ed", :yes), ("Di", :yes)]) fails :no_size_fits(3, 2)
+  expect car == Names.new(["Ann"], ["Cy", "Bo"], at_most: 2)
+}
+
 table mention_of(reply: Answer) -> Mention {
   :yes     => :certain
   :no      => :excluded
@@ -33,7 +116,13 @@ fn lower_of(a: Limit?, b: Limit?) -> Limit? {
   if a is some(x) and b is some(y) { min(x, y) } else { a else b }
 }
 
-type Step = include(Item) | exclude(Item) | limit_size(Limit, Limit?) | close
+type Step =
+  | include(Item)
+  | exclude(Item)
+  | limit_size(Limit, Limit?)
+  | close
+  | change_reply(Item, Answer)
+  | change_replies(List<(Item, Answer)>)
 
 fn take_step(edit set: PartialSet<Int>, step: Step) {
   match step {
@@ -41,6 +130,9 @@ fn take_step(edit set: PartialSet<Int>, step: Step) {
     :exclude(item) => set.exclude(item)
     :limit_size(fewest, most) => set.limit_size(fewest, most.map(size => Size(size)))
     :close => set.close()
+    :change_reply(item, reply) => set.change_reply(item, reply)
+    :change_replies(replies) =>
+      set.change_replies(replies.map(((item, reply)) => (Int(item), reply)))
   }
 }
 
@@ -55,6 +147,10 @@ fn told_after(before: Description, step: Step) -> Description {
       told.at_most = lower_of(told.at_most, most)
     }
     :close => told.is_open = false
+    :change_reply(item, reply) => told.mentions[item] = mention_of(reply)
+    :change_replies(replies) => for (item, reply) in replies {
+      told.mentions[item] = mention_of(reply)
+    }
   }
 
   told
