@@ -352,9 +352,7 @@ pub fn PartialSet.limit_size(edit self, at_least: Size = 0, at_most: Size? = non
   }
 
   limits = @limits.intersection(Limits { at_least, at_most })
-  check_fit(@roster.sizes(), limits)
-  @limits = limits
-  @roster.settle(@limits)
+  @replace_limits(limits.at_least, limits.at_most)
 }
 
 // Says that the set has no items but those that have been listed.
@@ -392,6 +390,21 @@ pub fn PartialSet.change_replies(edit self, replies: [(T, Answer)]) fails Contra
   changes = Map.of(replies, pair => pair)
   check_fit(@roster.sizes_after(changes), @limits)
   @roster.record_all(changes)
+  @roster.settle(@limits)
+}
+
+// Replaces both limits, so one that's left out is removed.
+pub fn PartialSet.replace_limits(edit self, at_least: Size = 0, at_most: Size? = none)
+    fails Contradiction {
+  limits = Limits { at_least, at_most }
+  check_fit(@roster.sizes(), limits)
+  @limits = limits
+  @roster.settle(limits)
+}
+
+// Says that the set may have items that nobody has listed. Those that were told out stay out.
+pub fn PartialSet.reopen(edit self) {
+  @roster.reopen()
   @roster.settle(@limits)
 }
 

@@ -187,6 +187,12 @@ pub fn Roster.add_unlisted(edit self, items: [T], reply: Answer) {
 
 pub fn Roster.close(edit self) { @is_told_open = false }
 
+// Unlisted items could now make up the number, so nothing stays forced in.
+pub fn Roster.reopen(edit self) {
+  @is_told_open = true
+  if @forced == :yes { @forced = :unknown }
+}
+
 // The items that either roster lists, once each.
 pub fn Roster.listed_with(self, other: Roster<T>) -> List<T> {
   claim result.all_distinct(item => item)

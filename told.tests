@@ -51,6 +51,18 @@ test "a full table takes a guest only in the same step as another leaves" {
   expect dinner.certain() == ["Bo", "Cy", "Di", "Ed", "Flo", "Hal"]
 }
 
+test "a larger room has space for more, and a smaller one can be refused" {
+  var dinner = full_dinner()
+  dinner.replace_limits(at_most: 8)
+  dinner.change_reply("Ivy", :unknown)
+  expect dinner.possible() == ["Hal", "Ivy"] and dinner.sizes() == sizes(6, 8)
+  expect dinner.replace_limits(at_most: 5) fails :no_size_fits(6, 5)
+  expect dinner.told_limits() == sizes(0, 8)
+
+  dinner.replace_limits()
+  expect dinner.told_limits() == sizes(0, none)
+}
+
 test "guests who were forced in are in doubt again once another could come" {
   var trio = Names.new(possible: ["Ann", "Bo", "Cy"], at_least: 3)
   expect trio.forced_in() == ["Ann", "Bo", "Cy"]
@@ -72,6 +84,22 @@ test "an open set that filled up opens again when there's room" {
 
   car.change_reply("Ann", :unknown)
   expect car.is_open() and car.has("Zed") == :unknown and car.sizes() == sizes(0, 1)
+}
+
+test "a set that's closed while it's full stays closed until it's reopened" {
+  var car = Names.new(["Ann"], at_most: 1, is_open: true)
+  car.close()
+  car.change_reply("Ann", :unknown)
+  expect car.has("Zed") == :no
+
+  car.reopen()
+  expect car.has("Zed") == :unknown
+}
+
+test "reopening frees those who were forced in, but not those who were told out" {
+  var pair = Names.new(possible: ["Ann", "Bo"], excluded: ["Cy"], at_least: 2)
+  pair.reopen()
+  expect pair.possible() == ["Ann", "Bo"] and pair.excluded() == ["Cy"]
 }
 
 test "a merge isn't told what was only forced" {
@@ -123,6 +151,8 @@ type Step =
   | close
   | change_reply(Item, Answer)
   | change_replies(List<(Item, Answer)>)
+  | replace_limits(Limit, Limit?)
+  | reopen
 
 fn take_step(edit set: PartialSet<Int>, step: Step) {
   match step {
@@ -130,6 +160,8 @@ fn take_step(edit set: PartialSet<Int>, step: Step) {
     :exclude(item) => set.exclude(item)
     :limit_size(fewest, most) => set.limit_size(fewest, most.map(size => Size(size)))
     :close => set.close()
+    :reopen => set.reopen()
+    :replace_limits(fewest, most) => set.replace_limits(fewest, most.map(size => Size(size)))
     :change_reply(item, reply) => set.change_reply(item, reply)
     :change_replies(replies) =>
       set.change_replies(replies.map(((item, reply)) => (Int(item), reply)))
@@ -147,6 +179,8 @@ fn told_after(before: Description, step: Step) -> Description {
       told.at_most = lower_of(told.at_most, most)
     }
     :close => told.is_open = false
+    :reopen => told.is_open = true
+    :replace_limits(at_least, at_most) => told = Description { ..told, at_least, at_most }
     :change_reply(item, reply) => told.mentions[item] = mention_of(reply)
     :change_replies(replies) => for (item, reply) in replies {
       told.mentions[item] = mention_of(reply)
