@@ -1,5 +1,5 @@
 // Times each kind of call on sets that list a million items.
-import partset { PartialSet }
+import partset { Answer, PartialSet }
 
 const count = 1_000_000
 
@@ -29,6 +29,16 @@ fn main() {
       if item < count / 2 { left.include(item) } else { left.exclude(item) }
     }
 
+    "{left.sizes()}"
+  })
+
+  timed("one change for each item", () => {
+    for item in 0..count { left.change_reply(item, :unknown) }
+    "{left.sizes()}"
+  })
+
+  timed("every reply in one change", () => {
+    left.change_replies(List.filled_by(count, item => (item, Answer.no)))
     "{left.sizes()}"
   })
 }

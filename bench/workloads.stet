@@ -32,6 +32,40 @@ pub fn strangers(count: Size) -> Bool {
   set.certain().size == count
 }
 
+// Frees and fills the last of 100 seats, over and over, before a long waiting list.
+pub fn waiting_list(count: Size) -> Bool {
+  last = 2 * count
+  var set = PartialSet.new(possible: numbers(1, last), at_most: 100)
+  for item in 1..=100 { set.include(item) }
+  for item in 1..=count {
+    set.change_reply(item, :no)
+    if set.has(last) != :unknown { return false }
+    set.include(item + 100)
+    if set.has(last) != :no { return false }
+  }
+
+  set.certain() == numbers(count + 1, 100) and set.forced_out().size == count - 100
+}
+
+// Forces every item in or out, and frees them again, by each kind of change in turn. A step of a
+// few replies mustn't pay for the size of the set, even if it's refused.
+pub fn second_thoughts(count: Size) -> Bool {
+  var set = PartialSet.new(possible: numbers(0, count))
+  for item in 0..count {
+    set.replace_limits(at_least: count)
+    if set.has(item) != :yes or set.reply(item) != :unknown { return false }
+    set.reopen()
+    if set.has(item) != :unknown or not set.is_told_open() { return false }
+    set.close()
+    set.replace_limits(at_most: 0)
+    set.change_replies([(item, :yes), (-1, :yes)]) catch _ {}
+    set.change_replies([(item, :yes), (item, :unknown)])
+    if set.has(item) != :no or set.told_limits().at_most != 0 { return false }
+  }
+
+  set.forced_out().size == count
+}
+
 fn is_consistent(set: PartialSet<Int>, decided: Int) -> Bool {
   set.has(decided) != :unknown
     and set.is_empty() == :no
@@ -51,4 +85,14 @@ pub fn whole_sets(count: Size) -> Bool {
     and left.is_subset_of(right) == :unknown
     and left.overlaps(right) == :unknown
     and left.is_same_as(right) == :unknown
+    and left.merge(right) == right.merge(left)
+}
+
+// Changes every reply in one step, and lists as many new items.
+pub fn one_large_change(count: Size) -> Bool {
+  var set = PartialSet.new(numbers(0, count), at_least: count)
+  set.change_replies(
+    numbers(0, 2 * count).map(item => (item, if item < count { :no } else { :unknown }))
+  )
+  set.forced_in() == numbers(count, count)
 }

@@ -17,4 +17,7 @@ expect_linear() {
 expect_linear 'replies(count, are_accepting: true)'
 expect_linear 'replies(count, are_accepting: false)'
 expect_linear 'strangers(count)'
+expect_linear 'waiting_list(count)'
+expect_linear 'second_thoughts(count)'
 expect_linear 'whole_sets(count)'
+expect_linear 'one_large_change(count)'
