@@ -8,7 +8,7 @@ must only panic explicitly
 import ./answer as answers
 import ./limits as size_limits
 import ./overlap as overlaps { Overlap }
-import ./roster { Roster, size_is_bounded }
+import ./roster { Roster, size_after_is_bounded, size_is_bounded, sizes_only_narrow }
 import ./set_algebra { is_difference, is_intersection, is_union, size_of_result }
 
 pub type Answer = answers.Answer
@@ -75,6 +75,16 @@ pub fn PartialSet.new(
     }
   }
 
+  claim if succeeds {
+    result.told_limits() == Limits { at_least, at_most }
+      and result.is_told_open() == is_open
+      and every item: T {
+        (result.reply(item) == :yes) == certain.has(item)
+          and (result.reply(item) == :no)
+            == (excluded.has(item) or not is_open and not result.lists(item))
+      }
+  }
+
   claim (fails :in_and_out) == certain.any(item => excluded.has(item))
   claim if fails :no_size_fits(fewest, most) { at_least <= fewest and most < fewest }
 
@@ -93,6 +103,7 @@ pub fn PartialSet.exactly(items: [T]) -> PartialSet<T> {
   }
 
   claim every item: T { result.lists(item) == items.has(item) }
+  claim result.is_told_what_it_knows()
 
   var roster = Roster<T>.new(is_open: false)
   roster.add_unlisted(items, :yes)
@@ -103,6 +114,7 @@ pub fn PartialSet.exactly(items: [T]) -> PartialSet<T> {
 pub fn PartialSet.unknown() -> PartialSet<T> {
   claim every members: Set<T> { result.allows(members) }
   claim every item: T { not result.lists(item) }
+  claim result.is_told_what_it_knows()
 
   PartialSet { roster: Roster<T>.new(is_open: true), limits: no_limits }
 }
@@ -145,6 +157,11 @@ pub fn PartialSet.forced_out(self) -> List<T> { @roster.items_forced(:no) }
 
 // Whether the set could turn out to have just these members.
 pub fn PartialSet.allows(self, members: Set<T>) -> Bool {
+  // What's forced rules out no set that fits what was told.
+  claim result == (@limits.has(members.size) and @roster.replies_allow(members)) by {
+    if @roster.replies_allow(members) { size_is_bounded(@roster, members) }
+  }
+
   @sizes().has(members.size) and @roster.allows(members)
 }
 
@@ -205,7 +222,9 @@ fn is_within(sizes: Limits, at_least: Size, at_most: Size?) -> Answer {
 // operands could produce. The operands are taken to be independent of each other.
 
 pub fn PartialSet.union(self, other: PartialSet<T>) -> PartialSet<T> {
-  claim result.lists_items_of(self, other)
+  claim result.sizes() == @overlap(other).union_sizes()
+  claim every item: T { result.has(item) == @has(item).either(other.has(item)) }
+  claim result.lists_items_of(self, other) and result.is_told_what_it_knows()
   claim every x: Set<T>, y: Set<T>, z: Set<T> {
     if @allows(x) and other.allows(y) and is_union(z, x, y) { result.allows(z) }
   } by {
@@ -219,7 +238,9 @@ pub fn PartialSet.union(self, other: PartialSet<T>) -> PartialSet<T> {
 }
 
 pub fn PartialSet.intersection(self, other: PartialSet<T>) -> PartialSet<T> {
-  claim result.lists_items_of(self, other)
+  claim result.sizes() == @overlap(other).intersection_sizes()
+  claim every item: T { result.has(item) == @has(item).both(other.has(item)) }
+  claim result.lists_items_of(self, other) and result.is_told_what_it_knows()
   claim every x: Set<T>, y: Set<T>, z: Set<T> {
     if @allows(x) and other.allows(y) and is_intersection(z, x, y) { result.allows(z) }
   } by {
@@ -233,7 +254,9 @@ pub fn PartialSet.intersection(self, other: PartialSet<T>) -> PartialSet<T> {
 }
 
 pub fn PartialSet.difference(self, other: PartialSet<T>) -> PartialSet<T> {
-  claim result.lists_items_of(self, other)
+  claim result.sizes() == @overlap(other).difference_sizes()
+  claim every item: T { result.has(item) == @has(item).but_not(other.has(item)) }
+  claim result.lists_items_of(self, other) and result.is_told_what_it_knows()
   claim every x: Set<T>, y: Set<T>, z: Set<T> {
     if @allows(x) and other.allows(y) and is_difference(z, x, y) { result.allows(z) }
   } by {
@@ -246,10 +269,24 @@ pub fn PartialSet.difference(self, other: PartialSet<T>) -> PartialSet<T> {
   result_of(roster, overlap.difference_sizes())
 }
 
+// Whether nothing is only forced, and the set was told just the limits that its items don't imply.
+spec fn PartialSet.is_told_what_it_knows(self) -> Bool {
+  Limits { at_least, at_most } = @sizes()
+  fewest = @roster.certain_count()
+  is_most_implied =
+    not @is_open() and at_most is some(most) and most == fewest + @roster.possible_count()
+
+  @told_limits().at_least == (if at_least > fewest { at_least } else { 0 })
+    and @told_limits().at_most == (if is_most_implied { none } else { at_most })
+    and @is_told_open() == @is_open()
+    and every item: T { @reply(item) == @has(item) }
+}
+
 // An operation's result is told only those of its size limits that its items don't imply.
 fn result_of<T: Key + Copy + Owned>(take roster: Roster<T>, sizes: Limits) -> PartialSet<T> {
   proved require roster.forced == :unknown, roster.is_settled(sizes)
   claim identical(result.roster, old roster) and result.sizes() == sizes
+  claim result.is_told_what_it_knows()
 
   implied = roster.sizes()
   limits = Limits {
@@ -284,8 +321,23 @@ pub fn PartialSet.merge(self, other: PartialSet<T>) -> PartialSet<T> fails Contr
   }
 
   claim if succeeds { result.lists_items_of(self, other) }
-  claim if succeeds { result.roster.keeps_answers_of(@roster) }
-  claim if succeeds { result.roster.keeps_answers_of(other.roster) }
+  claim if succeeds { result.roster.keeps_answers_of(@roster) } by {
+    sizes_only_narrow(@roster, result.roster)
+  }
+
+  claim if succeeds { result.roster.keeps_answers_of(other.roster) } by {
+    sizes_only_narrow(other.roster, result.roster)
+  }
+
+  claim if succeeds {
+    result.told_limits() == @told_limits().intersection(other.told_limits())
+      and result.is_told_open() == (@is_told_open() and other.is_told_open())
+      and every item: T {
+        result.reply(item)
+          == if other.reply(item) == :unknown { @reply(item) } else { other.reply(item) }
+      }
+  }
+
   claim (fails :in_and_out) == not @disputed_with(other).is_empty()
   claim if fails :no_size_fits(fewest, most) { most < fewest }
 
@@ -307,10 +359,7 @@ pub fn PartialSet.disputed_with(self, other: PartialSet<T>) -> List<T> {
 
 pub fn PartialSet.include(edit self, item: T) fails Contradiction {
   claim if fails { fails :in_and_out and identical(self, old self) }
-  claim if succeeds {
-    every each: T { @lists(each) == (each == item or (old self).lists(each)) }
-  }
-
+  claim if succeeds { @is_told_as_before_but(old self, item, :yes) }
   claim every members: Set<T> {
     ((old self).allows(members) and members.has(item)) == (succeeds and @allows(members))
   }
@@ -322,10 +371,7 @@ pub fn PartialSet.include(edit self, item: T) fails Contradiction {
 
 pub fn PartialSet.exclude(edit self, item: T) fails Contradiction {
   claim if fails { fails :in_and_out and identical(self, old self) }
-  claim if succeeds {
-    every each: T { @lists(each) == (each == item or (old self).lists(each)) }
-  }
-
+  claim if succeeds { @is_told_as_before_but(old self, item, :no) }
   claim every members: Set<T> {
     ((old self).allows(members) and not members.has(item)) == (succeeds and @allows(members))
   }
@@ -339,7 +385,11 @@ pub fn PartialSet.exclude(edit self, item: T) fails Contradiction {
 pub fn PartialSet.limit_size(edit self, at_least: Size = 0, at_most: Size? = none)
     fails Contradiction {
   claim if fails { identical(self, old self) }
-  claim @roster.lists_same_as(old @roster)
+  claim @roster.is_told_same_as(old @roster)
+  claim if succeeds {
+    @told_limits() == (old self).told_limits().intersection(Limits { at_least, at_most })
+  }
+
   claim every members: Set<T> {
     ((old self).allows(members) and Limits { at_least, at_most }.has(members.size))
       == (succeeds and @allows(members))
@@ -358,7 +408,8 @@ pub fn PartialSet.limit_size(edit self, at_least: Size = 0, at_most: Size? = non
 // Says that the set has no items but those that have been listed.
 pub fn PartialSet.close(edit self) fails Contradiction {
   claim if fails { identical(self, old self) }
-  claim @roster.lists_same_as(old @roster)
+  claim identical(@roster.listed, old @roster.listed) and @told_limits() == (old self).told_limits()
+  claim if succeeds { not @is_told_open() }
   claim every members: Set<T> {
     ((old self).allows(members) and members.all(item => (old self).lists(item)))
       == (succeeds and @allows(members))
@@ -382,20 +433,99 @@ pub fn PartialSet.close(edit self) fails Contradiction {
 
 // Gives the item this reply, whatever it had. An unlisted one is listed last, even in a closed set.
 pub fn PartialSet.change_reply(edit self, item: T, reply: Answer) fails Contradiction {
+  claim if fails { fails :no_size_fits(_, _) and identical(self, old self) }
+  claim if succeeds { @is_told_as_before_but(old self, item, reply) }
+  claim every members: Set<T> {
+    fits = (old self).told_limits().has(members.size) and every each: T {
+      (if each == item { reply } else { (old self).reply(each) }).allows(members.has(each))
+    }
+
+    fits == (succeeds and @allows(members))
+  }
+
   @change_replies([(item, reply)])
 }
 
 // Only the end result has to fit, and a repeated item's last reply counts.
 pub fn PartialSet.change_replies(edit self, replies: [(T, Answer)]) fails Contradiction {
-  changes = Map.of(replies, pair => pair)
+  claim if fails { fails :no_size_fits(_, _) and identical(self, old self) }
+  claim @told_limits() == (old self).told_limits() and @is_told_open() == (old self).is_told_open()
+  claim if succeeds {
+    every item: T {
+      @reply(item) == (last_reply(replies, item) else (old self).reply(item))
+        and @lists(item) == (last_reply(replies, item) is not none or (old self).lists(item))
+    }
+  }
+
+  claim every members: Set<T> {
+    fits = (old self).told_limits().has(members.size) and every item: T {
+      (last_reply(replies, item) else (old self).reply(item)).allows(members.has(item))
+    }
+
+    fits == (succeeds and @allows(members))
+  }
+
+  var changes = Map<T, Answer>()
+  for at, (item, reply) in replies {
+    invariant every each: T { changes.get(each) == last_reply(replies[..at], each) }
+
+    changes[item] = reply
+  }
+
+  prove every members: Set<T> {
+    if every item: T {
+      (changes.get(item) else @reply(item)).allows(members.has(item))
+    } {
+      @roster.sizes_after(changes).has(members.size)
+    }
+  } by {
+    size_after_is_bounded(@roster, changes, members)
+  }
+
   check_fit(@roster.sizes_after(changes), @limits)
   @roster.record_all(changes)
   @roster.settle(@limits)
 }
 
+spec fn last_reply<T: Key + Copy + Owned>(replies: [(T, Answer)], item: T) -> Answer? {
+  (last_item, reply) = replies.last() else return none
+  if last_item == item { reply } else { last_reply(replies[..replies.size - 1], item) }
+}
+
+// Whether the item is listed with this reply, and all else that was told is as it was.
+spec fn PartialSet.is_told_as_before_but(
+  self,
+  before: PartialSet<T>,
+  item: T,
+  reply: Answer,
+) -> Bool {
+  @told_limits() == before.told_limits()
+    and @is_told_open() == before.is_told_open()
+    and every each: T {
+      @reply(each) == (if each == item { reply } else { before.reply(each) })
+        and @lists(each) == (each == item or before.lists(each))
+    }
+}
+
 // Replaces both limits, so one that's left out is removed.
 pub fn PartialSet.replace_limits(edit self, at_least: Size = 0, at_most: Size? = none)
     fails Contradiction {
+  claim if fails { identical(self, old self) }
+  claim @roster.is_told_same_as(old @roster)
+  claim if succeeds { @told_limits() == Limits { at_least, at_most } }
+  claim every members: Set<T> {
+    ((old @roster).replies_allow(members) and Limits { at_least, at_most }.has(members.size))
+      == (succeeds and @allows(members))
+  } by {
+    if (old @roster).replies_allow(members) { size_is_bounded(old @roster, members) }
+  }
+
+  claim if fails {
+    fails :no_size_fits(fewest, most)
+      and fewest == max(@roster.sizes().at_least, at_least)
+      and most == min(@roster.sizes().at_most else fewest, at_most else fewest)
+  }
+
   limits = Limits { at_least, at_most }
   check_fit(@roster.sizes(), limits)
   @limits = limits
@@ -404,16 +534,27 @@ pub fn PartialSet.replace_limits(edit self, at_least: Size = 0, at_most: Size? =
 
 // Says that the set may have items that nobody has listed. Those that were told out stay out.
 pub fn PartialSet.reopen(edit self) {
+  claim @is_told_open() and @told_limits() == (old self).told_limits()
+  claim identical(@roster.listed, old @roster.listed)
+
   @roster.reopen()
   @roster.settle(@limits)
 }
 
 fn settled<T: Key + Copy + Owned>(take roster: Roster<T>, limits: Limits) -> PartialSet<T> {
-  claim if succeeds { result.roster.lists_same_as(old roster) }
+  claim if succeeds {
+    result.roster.is_told_same_as(old roster) and result.limits == limits
+  }
 
   claim every members: Set<T> {
     (limits.has(members.size) and (old roster).replies_allow(members))
       == (succeeds and result.allows(members))
+  }
+
+  prove every members: Set<T> {
+    if roster.replies_allow(members) { roster.sizes().has(members.size) }
+  } by {
+    size_is_bounded(roster, members)
   }
 
   check_fit(roster.sizes(), limits)

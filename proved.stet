@@ -3,6 +3,7 @@
 import ./examples { doubtful_item, example_for_item, example_of_size }
 import ./overlap as overlaps
 import ./partset { Answer, Limits, PartialSet }
+import ./roster { counts_over, sizes_only_narrow }
 
 // A yes or a no holds of every set that's allowed.
 pub proof fn size_answers_are_never_wrong(set: PartialSet<Int>, members: Set<Int>) {
@@ -43,6 +44,33 @@ pub proof fn lists_agree_with_has(set: PartialSet<Int>, item: Int) {
     }
 }
 
+// An item is forced just if it's listed, its reply is maybe, and it isn't in doubt. Any other reply
+// is the item's answer.
+pub proof fn forced_items_are_decided_maybes(set: PartialSet<Int>, item: Int) {
+  spec is_maybe = set.lists(item) and set.reply(item) == :unknown
+  claim set.forced_in().has(item) == (is_maybe and set.has(item) == :yes)
+  claim set.forced_out().has(item) == (is_maybe and set.has(item) == :no)
+  claim set.reply(item) == :unknown or set.has(item) == set.reply(item)
+  claim set.lists(item) or set.reply(item) == if set.is_told_open() { :unknown } else { :no }
+}
+
+// How a description got there makes no difference, since any other that's told the same agrees.
+pub proof fn answers_follow_from_what_is_told(a: PartialSet<Int>, b: PartialSet<Int>) {
+  require a.told_limits() == b.told_limits(), a.is_told_open() == b.is_told_open()
+  require every item: Int {
+    a.lists(item) == b.lists(item) and a.reply(item) == b.reply(item)
+  }
+
+  claim every item: Int { a.has(item) == b.has(item) }
+  claim a.sizes() == b.sizes() and a.is_open() == b.is_open()
+  claim a.is_fully_known() == b.is_fully_known()
+
+  sizes_only_narrow(a.roster, b.roster)
+  sizes_only_narrow(b.roster, a.roster)
+  counts_over(a.roster, a.roster.listed.keys())
+  counts_over(b.roster, a.roster.listed.keys())
+}
+
 // The claims about questions are worded in terms of `Answer.allows`, so this says what that means.
 pub proof fn only_unknown_allows_both(answer: Answer) {
   claim answer.allows(true) == (answer != :no) and answer.allows(false) == (answer != :yes)
@@ -67,6 +95,24 @@ pub fn doubt_can_go_either_way(set: PartialSet<Int>, item: Int) -> Bool {
   with_item.include(item)
   without_item.exclude(item)
   with_item.has(item) == :yes and without_item.has(item) == :no
+}
+
+// Nobody loses by a change of mind that's taken back: that's accepted, and every answer returns.
+pub fn change_can_be_undone(set: PartialSet<Int>, item: Int, reply: Answer) -> PartialSet<Int> {
+  require (set.certain() + set.possible() + set.excluded()).has(item)
+  claim every members: Set<Int> {
+    if set.allows(members) { succeeds }
+  }
+
+  claim if succeeds {
+    result.sizes() == set.sizes() and every each: Int { result.has(each) == set.has(each) }
+  }
+
+  var changed = copy set
+  changed.change_reply(item, reply) catch _ { return changed }
+  changed.change_reply(item, set.reply(item))
+  proof answers_follow_from_what_is_told(changed, set)
+  changed
 }
 
 // The same as `allows`, for a set of any size. A limit can be far more than a real Set holds.
@@ -97,6 +143,9 @@ pub fn merged(a: PartialSet<Int>, b: PartialSet<Int>) -> PartialSet<Int> {
 
   both = a.merge(b)
   spec common = example_of_size(both.roster, both.sizes(), both.sizes().at_least)
+  proof sizes_only_narrow(a.roster, both.roster)
+  proof sizes_only_narrow(b.roster, both.roster)
+  prove a.sizes().spans(common.size()) and b.sizes().spans(common.size())
   prove fits(a, common) and fits(b, common)
   both
 }

@@ -83,6 +83,7 @@ pub fn Roster.sizes_if_closed(self) -> Limits { sizes_of(@in_count, @maybe_count
 
 // The sizes if these replies were recorded. It only visits the changes.
 pub fn Roster.sizes_after(self, changes: Map<T, Answer>) -> Limits {
+  proof gains_add_up(self, changes, listed_after(self, changes))
   sizes_of(
     add_count(@in_count, @gain(changes, :yes)),
     add_count(@maybe_count, @gain(changes, :unknown)),
@@ -97,6 +98,8 @@ fn Roster.gain(self, changes: Map<T, Answer>, wanted: Answer) -> Int {
 }
 
 fn sizes_of(in_count: Size, maybe_count: Size, is_open: Bool) -> Limits {
+  proved require in_count + maybe_count <= Size.largest()
+
   at_most: Size? = if is_open { none } else { add_count(in_count, maybe_count) }
   Limits { at_least: in_count, at_most }
 }
@@ -169,7 +172,29 @@ pub fn Roster.record(edit self, item: T, reply: Answer) {
 }
 
 pub fn Roster.record_all(edit self, changes: Map<T, Answer>) {
-  for item, reply in changes { @record(item, reply) }
+  claim @is_told_open == old @is_told_open
+  claim every item: T {
+    @listed.get(item) == (changes.get(item) else (old @listed).get(item))
+  }
+
+  claim @sizes() == (old self).sizes_after(changes) by {
+    gains_add_up(old self, changes, @listed.keys())
+    count_by_keys(@listed, @listed.keys(), :yes)
+    count_by_keys(@listed, @listed.keys(), :unknown)
+  }
+
+  for item, reply in changes {
+    invariant every each: T {
+      @listed.get(each)
+        == if changes.has(each) and not _rest.has(each) {
+          changes.get(each)
+        } else {
+          (old @listed).get(each)
+        }
+    }
+
+    @record(item, reply)
+  }
 }
 
 // Gives this reply to those of the items that aren't listed yet.
@@ -266,6 +291,7 @@ pub spec fn Roster.keeps_answers_of(self, earlier: Roster<T>) -> Bool {
   }
 }
 
-pub spec fn Roster.lists_same_as(self, other: Roster<T>) -> Bool {
-  every item: T { @listed.has(item) == other.listed.has(item) }
+// The same replies in the same order, and the same openness.
+pub spec fn Roster.is_told_same_as(self, other: Roster<T>) -> Bool {
+  identical(@listed, other.listed) and @is_told_open == other.is_told_open
 }
