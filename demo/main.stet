@@ -37,4 +37,9 @@ fn main() {
   Console.print("Is Hal coming? {dinner.has("Hal")}")
 
   dinner.include("Hal") catch contradiction { Console.print("Hal is too late: {contradiction}") }
+
+  // Hal never declined, so he's back in doubt when Ann cancels.
+  show_names("shut out", dinner.forced_out())
+  dinner.change_reply("Ann", :no)
+  show("Dinner, after Ann cancels", dinner)
 }

@@ -1,6 +1,6 @@
 import system { FakeLog, FakeStdout }
 
-test "the table fills up before Hal replies" {
+test "the table fills up before Hal replies, until Ann cancels" {
   var stdout = FakeStdout.new()
   code = with Console = edit stdout, Log = FakeLog.new() { main() }
   expect code == 0
@@ -20,6 +20,10 @@ test "the table fills up before Hal replies" {
       certain: Ann, Bo, Cy, Di, Ed, Flo
     Is Hal coming? no
     Hal is too late: an item would have to be both in the set and out of it
+      shut out: Gus, Hal
+    Dinner, after Ann cancels (5 to 6)
+      certain: Bo, Cy, Di, Ed, Flo
+      possible: Gus, Hal
 
     """
 }
