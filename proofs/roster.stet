@@ -144,15 +144,40 @@ pub proof fn size_after_is_bounded<T: Key + Copy + Owned>(
 
   items = listed_after(roster, changes)
   gains_add_up(roster, changes, items)
-  certain = items.filter(item => (changes.get(item) else roster.listed.get(item)) == :yes)
-  pigeonhole(certain, item => item, members.keys())
+  certain_are_members(items, item => changes.get(item) else roster.listed.get(item), members)
   if not roster.is_told_open {
-    candidates = items.filter(item => (changes.get(item) else roster.listed.get(item)) != :no)
-    prove candidates.size
-      == certain.size
-        + items.count(item => (changes.get(item) else roster.listed.get(item)) == :unknown)
-    pigeonhole(members.keys(), item => item, candidates)
+    members_are_candidates(items, item => changes.get(item) else roster.listed.get(item), members)
   }
+}
+
+proof fn certain_are_members<T: Key + Copy + Owned>(
+  items: [T],
+  reply_for: fn(T) -> Answer?,
+  members: Set<T>,
+) {
+  require items.all_distinct(item => item)
+  require every item: T { reply_for(item) != :yes or members.has(item) }
+  claim items.count(item => reply_for(item) == :yes) <= members.size
+
+  pigeonhole(items.filter(item => reply_for(item) == :yes), item => item, members.keys())
+}
+
+proof fn members_are_candidates<T: Key + Copy + Owned>(
+  items: [T],
+  reply_for: fn(T) -> Answer?,
+  members: Set<T>,
+) {
+  require every item in members {
+    items.has(item) and (reply_for(item) == :yes or reply_for(item) == :unknown)
+  }
+
+  claim members.size
+    <= items.count(item => reply_for(item) == :yes)
+      + items.count(item => reply_for(item) == :unknown)
+
+  certain = items.filter(item => reply_for(item) == :yes)
+  possible = items.filter(item => reply_for(item) == :unknown)
+  pigeonhole(members.keys(), item => item, certain + possible)
 }
 
 // Making replies more definite never widens a roster's sizes.
