@@ -235,13 +235,7 @@ fn Roster.of(items: [T], is_open: Bool, reply_for: pure fn(T) -> Answer) -> Rost
   }
 
   var roster = Roster<T>.new(is_open)
-  for at, item in items {
-    invariant every done: T {
-      roster.listed.get(done) == if items[..at].has(done) { reply_for(done) } else { none }
-    }
-
-    roster.record(item, reply_for(item))
-  }
+  for item in items { roster.record(item, reply_for(item)) }
 
   roster
 }

@@ -158,7 +158,11 @@ pub proof fn union_sizes_are_reached(
   certain_counts_add_up(overlap, left, right)
   low = overlap.follow(left, right, overlap.together(a.fewest_picks, b.fewest_picks))
   high = overlap.follow(left, right, overlap.apart(a.most_picks, b.most_picks))
+
+  // One pair reaches the lower limit,
   prove overlap.union_sizes().starts_at(low.x.union(low.y).size())
+
+  // and the other reaches the upper one.
   prove overlap.union_sizes().ends_at(high.x.union(high.y).size())
 
   // Both pairs fit the operands.
@@ -192,7 +196,11 @@ pub proof fn intersection_sizes_are_reached(
   certain_counts_add_up(overlap, left, right)
   low = overlap.follow(left, right, overlap.apart(a.fewest_picks, b.fewest_picks))
   high = overlap.follow(left, right, overlap.together(a.most_picks, b.most_picks))
+
+  // One pair reaches the lower limit,
   prove overlap.intersection_sizes().starts_at(low.x.intersection(low.y).size())
+
+  // and the other reaches the upper one.
   prove overlap.intersection_sizes().ends_at(high.x.intersection(high.y).size())
 
   // Both pairs fit the operands.
@@ -226,7 +234,11 @@ pub proof fn difference_sizes_are_reached(
   certain_counts_add_up(overlap, left, right)
   low = overlap.follow(left, right, overlap.together(a.fewest_picks, b.most_picks))
   high = overlap.follow(left, right, overlap.apart(a.most_picks, b.fewest_picks))
+
+  // One pair reaches the lower limit,
   prove overlap.difference_sizes().starts_at(low.x.difference(low.y).size())
+
+  // and the other reaches the upper one.
   prove overlap.difference_sizes().ends_at(high.x.difference(high.y).size())
 
   // Both pairs fit the operands.

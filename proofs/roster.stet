@@ -121,9 +121,6 @@ proof fn gain_adds_up<T: Key + Copy + Owned>(
     .filter(entry => roster.listed.get(entry.key) == wanted)
     .map(entry => entry.key)
   size_is_count(displaced, items, item => changes.has(item) and roster.listed.get(item) == wanted)
-  prove changes.count((_, reply) => reply == wanted)
-    == changes.values().count(reply => reply == wanted)
-  prove changes.count((item, _) => roster.listed.get(item) == wanted) == displaced.size
   prove items.count(item => (changes.get(item) else roster.listed.get(item)) == wanted)
       + items.count(item => changes.has(item) and roster.listed.get(item) == wanted)
     == items.count(item => roster.listed.get(item) == wanted)
