@@ -1,5 +1,5 @@
 # partset
-A Stet package for sets that are only partly known: some members are certain, some are possible, and the size has limits. You can combine such sets, merge what two people know about one, and ask questions, which are answered `:yes`, `:no` or `:unknown`.
+A Stet package for sets that are only partly known: some members are certain, some are possible, and the size has limits. You can combine such sets, merge what two people know about one, change replies and limits, and ask questions, which are answered `:yes`, `:no` or `:unknown`.
 
 Add it to your program with `stet add DIR local/partset`, where DIR is this folder. Code under `must not panic` can't call it, but code under `must only panic explicitly` can.
 
@@ -25,6 +25,10 @@ fn main() {
   dinner = dinner.merge(Guests.new(certain: ["Ed", "Flo"], is_open: true))
   Console.print("{dinner.has("Hal")}")  // no
   dinner.include("Hal") catch _ { Console.print("Sorry, Hal") }
+
+  // Hal never declined, so he's back in doubt when Ann cancels.
+  dinner.change_reply("Ann", :no)
+  Console.print("{dinner.possible().join(" or ")}")  // Gus or Hal
 }
 ```
 
@@ -39,15 +43,35 @@ An item can be of any type that can be copied and kept as a Map's key. A descrip
 | Combine two sets | `union(other)`, `intersection(other)`, `difference(other)` |
 | Pool two descriptions of one set | `merge(other)` |
 | Add a fact in place | `include(item)`, `exclude(item)`, `limit_size(at_least, at_most)`, and `close()`, which rules out unlisted items |
+| Change what was told, in place | `change_reply(item, reply)`, `change_replies(pairs)`, `replace_limits(at_least, at_most)`, `reopen()` |
 | Get an `Answer` | `has(item)`, `is_empty()`, `has_size(at_least, at_most)`, `is_subset_of(other)`, `overlaps(other)`, `is_same_as(other)` |
 | Read what's known | `certain()`, `possible()`, `excluded()`, `sizes()`, `is_open()`, `is_fully_known()`, `allows(members)` |
+| Read what was told | `reply(item)`, `told_limits()`, `is_told_open()` |
+| List the maybes that the limits have decided | `forced_in()`, `forced_out()` |
 | Combine Answers | `both(other)`, `either(other)`, `but_not(other)`, `opposite()` |
 
-`new`, `merge` and the calls that add a fact fail with a `Contradiction` if no set fits. It's `:in_and_out` if an item is both certain and excluded, and `a.disputed_with(b)` lists those items for a merge. Otherwise it's `:no_size_fits(at_least, at_most)`.
+`new`, `merge`, and the calls that add a fact or make a change fail with a `Contradiction` if no set fits. It's `:in_and_out` if an item is both certain and excluded, and `a.disputed_with(b)` lists those items for a merge. Otherwise it's `:no_size_fits(at_least, at_most)`.
 
 A size limit is a `Size`, so one that's negative or over 2^56 is a caller's mistake, which is checked on each call. Convert a number from outside first, as in `most = Size.of(seats) else fail …`. Don't write `at_most: Size.of(seats)`: a negative number gives none, which means no limit.
 
-Adding a fact and asking about one set take constant time, amortized. The calls that take two sets, or take or give a list, are linear. bench/main.stet times them: a union of two sets of a million items takes about half a second. So add replies one at a time with `include` and `exclude`, since merging each one in takes quadratic time.
+Adding a fact, changing one reply, replacing the limits, reopening and asking about one set take constant time, amortized. `change_replies` is linear in the number of pairs, however large the set is. The calls that take two sets, or take or give a list, are linear. bench/main.stet times them: a union of two sets of a million items takes about half a second. So add replies one at a time with `include` and `exclude`, since merging each one in takes quadratic time.
+
+## Told and forced
+A description keeps what it was *told* apart from what its limits *force*. It's told a reply for each listed item, two size limits, and whether it's open. A reply is an `Answer`: `:yes` for in, `:no` for out and `:unknown` for maybe. An unlisted item's reply is maybe if the set was told open, and otherwise out. So at a full table, `has("Hal")` is `:no` while `reply("Hal")` is still `:unknown`.
+
+A fact only narrows, and is refused if it goes against what's told or forced. A change can undo what was told, and then whatever is no longer forced is in doubt again. It's refused only if no set would fit, with the `:no_size_fits` that `new` would give. To swap two guests at a full table in one step, write `change_replies([("Hal", :yes), ("Ann", :no)])`. A change lists an unlisted item last, even in a closed set.
+
+| The call | Tells the set |
+|-|-|
+| `new` | Just what it's given |
+| `exactly` | Its items, and that it's closed, with no limits |
+| A fact | That fact, even if it was already forced. `limit_size` keeps the tighter limit at each end |
+| `merge` | Each item's more definite reply, and the tighter limits. It's told open only if both sides were |
+| `union`, `intersection`, `difference` | Its own certain, possible and excluded items, whether it's open, and each size limit that's tighter than those imply |
+
+**When an operand changes, change the operand and combine again.** A union, intersection or difference doesn't follow later changes to its operands, and its limits stay when its own replies change.
+
+`==` compares which items are listed and which sets are allowed, and not what was told. So two equal descriptions may differ after the same change, and `==` can't tell you that nothing was told since you saved a copy.
 
 ## What a description can't know
 - **Operands are independent.** `a.difference(a)` is about two sets that fit `a`, so it isn't known to be empty.
@@ -58,14 +82,17 @@ Adding a fact and asking about one set take constant time, amortized. The calls 
 - A union, intersection or difference allows every set that its operands could produce.
 - That result is as narrow as a description can be. The operands can reach each of its size limits, and each item that it leaves in doubt could go either way. The one exception is a limit past 2^56, which is loosened.
 - A merge allows just the sets that both descriptions allow. Likewise, `new` and adding a fact allow just the sets that fit what was said.
-- A contradiction is reported only if no set fits, and a fact that's refused changes nothing.
+- Each call tells a description what the table above says. A fact or a change alters nothing that was told but what it names, and a repeated item's last reply counts.
+- After a change, as at any other time, a description allows just the sets that fit what it's now told.
+- Two descriptions that are told the same agree on `has`, `sizes()`, `is_open()` and `is_fully_known()`, however they got there. Changing a listed item's reply and then changing it back restores `has` and `sizes()`.
+- `forced_in()` and `forced_out()` have just the listed items whose reply is maybe and whose answer is yes, or no.
+- A contradiction is reported only if no set fits, and a fact or a change that's refused alters nothing.
 - Every description, open or closed, allows some set of each size in its `sizes()`. So none hides a contradiction, and a merge succeeds only if some set fits both sides.
 - Each call reports the right kind of contradiction, and `limit_size` and `close` give the right numbers.
 - No description leaves an item in doubt that its size limits force in or out.
 - A yes or a no about a set is never wrong, and an unknown could go either way.
 - `certain()`, `possible()`, `excluded()` and `is_open()` agree with `has`, and list no item twice.
-- A description lists just the items that it was given, by `new`, by a fact or by either operand. Those are the ones that `close()` keeps.
-- Adding a fact goes through all the items to settle them only if some are in doubt, and then leaves none in doubt.
+- A description lists just the items that it was given, by `new`, by a fact, by a change or by either operand. Those are the ones that `close()` keeps.
 - No arithmetic overflows, and no index is out of range.
 
 Where the proofs stop:
@@ -74,9 +101,10 @@ Where the proofs stop:
 - They cover calls that return, and so not running out of memory.
 
 ## What's only tested
-- The numbers in a `:no_size_fits` from `new` or `merge`, and what `==` compares. These are checked against a model that tries every possible set, with four listed items. So are the rules above about operations, merges, facts and questions.
+- The numbers in a `:no_size_fits` from `new`, `merge` or a change, and what `==` compares. These are checked against a model that tries every possible set, with four listed items. So are the rules above about operations, merges, facts, changes and questions.
+- That a description equals a new one made from what it's now told, after generated runs of facts and changes.
 - That limits too large for a real `Set` act as smaller ones do, on generated descriptions.
 - The order in which items are listed, on generated lists.
 - That Answers combine as their possible outcomes do, in every case.
-- Constant and linear time. test/growth.sh counts the work of each kind of call at two sizes.
+- Constant and linear time. test/growth.sh counts the work of each kind of call at two sizes, even where each step frees or fills the last seat.
 - Other types of item, by example. test/importer.sh releases a program that makes every call on nine of them.

@@ -23,7 +23,7 @@ expect_release() {
 }
 
 sed -n '/^```stet$/,/^```$/{/^```/!p;}' "$package/README.md" > src/main.stet
-expect_release '1 to 2' 'unknown' 'no' 'Sorry, Hal'
+expect_release '1 to 2' 'unknown' 'no' 'Sorry, Hal' 'Gus or Hal'
 
 # Generic code is only checked if the program reaches it, so this makes every call.
 cat > src/main.stet <<'END'
