@@ -159,10 +159,10 @@ pub proof fn union_sizes_are_reached(
   low = overlap.follow(left, right, overlap.together(a.fewest_picks, b.fewest_picks))
   high = overlap.follow(left, right, overlap.apart(a.most_picks, b.most_picks))
 
-  // One pair reaches the lower limit,
+  // One pair reaches the lower limit.
   prove overlap.union_sizes().starts_at(low.x.union(low.y).size())
 
-  // and the other reaches the upper one.
+  // The other reaches the upper limit.
   prove overlap.union_sizes().ends_at(high.x.union(high.y).size())
 
   // Both pairs fit the operands.
@@ -197,10 +197,10 @@ pub proof fn intersection_sizes_are_reached(
   low = overlap.follow(left, right, overlap.apart(a.fewest_picks, b.fewest_picks))
   high = overlap.follow(left, right, overlap.together(a.most_picks, b.most_picks))
 
-  // One pair reaches the lower limit,
+  // One pair reaches the lower limit.
   prove overlap.intersection_sizes().starts_at(low.x.intersection(low.y).size())
 
-  // and the other reaches the upper one.
+  // The other reaches the upper limit.
   prove overlap.intersection_sizes().ends_at(high.x.intersection(high.y).size())
 
   // Both pairs fit the operands.
@@ -235,10 +235,10 @@ pub proof fn difference_sizes_are_reached(
   low = overlap.follow(left, right, overlap.together(a.fewest_picks, b.most_picks))
   high = overlap.follow(left, right, overlap.apart(a.most_picks, b.fewest_picks))
 
-  // One pair reaches the lower limit,
+  // One pair reaches the lower limit.
   prove overlap.difference_sizes().starts_at(low.x.difference(low.y).size())
 
-  // and the other reaches the upper one.
+  // The other reaches the upper limit.
   prove overlap.difference_sizes().ends_at(high.x.difference(high.y).size())
 
   // Both pairs fit the operands.
