@@ -134,6 +134,20 @@ test "a repeated item gets its last reply and its first place" {
   expect car == Names.new(["Ann"], ["Cy", "Bo"], at_most: 2)
 }
 
+test "changes cope with no replies at all, crossed limits and the largest ones" {
+  largest = Size.largest()
+  var crowd = Names.unknown()
+  crowd.change_replies([])
+  expect crowd == Names.unknown()
+  expect crowd.replace_limits(5, 4) fails :no_size_fits(5, 4)
+
+  crowd.replace_limits(largest, largest)
+  crowd.change_reply("Ann", :unknown)
+  expect crowd.sizes() == sizes(largest, largest) and crowd.has("Ann") == :unknown
+  expect crowd.close() fails :no_size_fits(largest, 1)
+  expect crowd.union(crowd).told_limits() == sizes(largest, none)
+}
+
 table mention_of(reply: Answer) -> Mention {
   :yes     => :certain
   :no      => :excluded
