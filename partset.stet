@@ -314,6 +314,19 @@ internal fn PartialSet.overlap(self, other: PartialSet<T>) -> Overlap {
   Overlap.new(@roster, @sizes(), other.roster, other.sizes())
 }
 
+// Describes the set that converting each member would make, and lists the new items in the order of
+// the old ones. Replies, limits and openness come along, as far as they still hold when several old
+// items, listed or not, may convert to the same new one.
+pub fn PartialSet.convert<T: Key + Copy + Owned, U: Key + Copy + Owned>(
+  self,
+  conversion: pure fn(T) -> U,
+) -> PartialSet<U> {
+  var roster = @roster.convert(conversion)
+  limits = @roster.convert_limits(@limits, conversion, roster)
+  roster.settle(limits)
+  PartialSet { roster, limits }
+}
+
 // Pools two descriptions of the same set.
 pub fn PartialSet.merge(self, other: PartialSet<T>) -> PartialSet<T> fails Contradiction {
   claim every members: Set<T> {

@@ -1,0 +1,123 @@
+// Converting a description's items.
+
+import ./partset { Limits, PartialSet }
+
+type Names = PartialSet<Text>
+type Numbers = PartialSet<Int>
+
+fn sizes(at_least: Size, at_most: Size?) -> Limits { Limits { at_least, at_most } }
+
+fn small_dinner() -> Names {
+  Names.new(["Ann", "Bo", "Cy"], ["Di", "Ed"], ["Flo"], at_most: 4)
+}
+
+fn by_number(guests: Names) -> Numbers {
+  numbers =
+    Map<Text, Int>.of_pairs([("Ann", 14), ("Bo", 3), ("Cy", 9), ("Di", 21), ("Ed", 5), ("Flo", 8)])
+  guests.convert(name => numbers[name])
+}
+
+test "a dinner converts to membership numbers, in the order of the names" {
+  dinner = by_number(small_dinner())
+  expect dinner.certain() == [14, 3, 9] and dinner.possible() == [21, 5]
+  expect dinner.excluded() == [8] and dinner.sizes() == sizes(3, 4) and dinner.has(40) == :no
+}
+
+test "a converted dinner combines with those who have paid" {
+  paid_guests = by_number(small_dinner()).intersection(Numbers.exactly([3, 21, 5, 40]))
+  expect paid_guests.certain() == [3] and paid_guests.possible() == [21, 5]
+  expect paid_guests.sizes() == sizes(1, 2)
+}
+
+test "whoever was only shut out still is, and changes don't pass between the two" {
+  var dinner = small_dinner()
+  dinner.include("Di")
+  var converted = by_number(dinner)
+  expect converted.forced_out() == [5] and converted.reply(5) == :unknown
+  expect converted.reply(8) == :no and converted.told_limits() == sizes(0, 4)
+
+  converted.change_reply(14, :no)
+  expect converted.possible() == [5] and converted.sizes() == sizes(3, 4)
+  expect dinner.has("Ann") == :yes and dinner.forced_out() == ["Ed"]
+
+  dinner.change_reply("Bo", :no)
+  expect converted.has(3) == :yes
+}
+
+test "whoever was only forced in still is" {
+  var pair = Names.new(possible: ["Ann", "Bo"], at_least: 2).convert(name => name.upper_ascii())
+  expect pair.forced_in() == ["ANN", "BO"]
+
+  pair.replace_limits()
+  expect pair.possible() == ["ANN", "BO"] and pair.sizes() == sizes(0, 2)
+}
+
+test "an open set converts to an open one" {
+  set = Numbers.new([1], [2], at_most: 3, is_open: true).convert(item => item + 100)
+  expect set.is_open() and set.certain() == [101] and set.possible() == [102]
+  expect set.has(500) == :unknown and set.sizes() == sizes(1, 3)
+}
+
+test "an empty set converts to an empty one" {
+  set = Numbers.exactly([]).convert(item => "{item}")
+  expect set.is_empty() == :yes and set.is_fully_known()
+}
+
+test "200,000 possible numbers convert to text" {
+  numbers = Numbers.new(possible: List.filled_by(200_000, n => n + 1), at_most: 100)
+  texts = numbers.convert(item => "{item}")
+  expect texts.has("200000") == :unknown and texts.possible().size == 200_000
+  expect texts.sizes() == sizes(0, 100)
+}
+
+// Guests 10 to 19 live in household 1, and so on.
+fn households(guests: Numbers) -> Numbers { guests.convert(guest => guest / 10) }
+
+test "a shared item is in if any of its old ones is, and out only if all are" {
+  set = households(Numbers.new([10], [11, 20], [12, 21, 30, 31]))
+  expect set.certain() == [1] and set.possible() == [2] and set.excluded() == [3]
+}
+
+test "a shared item is listed in the place of its first old one" {
+  expect households(Numbers.new(possible: [30, 10, 31], excluded: [20])).possible() == [3, 1]
+  expect households(Numbers.new(possible: [30, 21], excluded: [20])).possible() == [2, 3]
+}
+
+test "a full table stays full when two of its guests share an item" {
+  var set = households(Numbers.new([10, 11], [20], at_most: 2))
+  expect set.forced_out() == [2] and set.told_limits() == sizes(0, 1)
+
+  set.change_reply(1, :no)
+  expect set.possible() == [2]
+}
+
+test "a lower limit drops to the fewest new items that could meet it" {
+  guests: List<Int> = [10, 20, 21, 22, 30, 31]
+  for at_least, fewest in [0, 1, 1, 1, 2, 2, 3] {
+    expect households(Numbers.new(possible: guests, at_least: at_least)).sizes() == sizes(fewest, 3)
+  }
+
+  expect households(Numbers.new(possible: guests, at_least: 6)).forced_in() == [1, 2, 3]
+  expect households(Numbers.new([10], [11, 20], at_least: 2)).possible() == [2]
+}
+
+test "an item that the lower limit needs isn't told in" {
+  set = households(Numbers.new(possible: [10, 11, 20], at_least: 2))
+  expect set.reply(1) == :unknown and set.possible() == [1, 2] and set.sizes() == sizes(1, 2)
+}
+
+test "an open set's unlisted items may convert to an excluded one's item, or all to one" {
+  set = households(Numbers.new(excluded: [10], at_least: 3, is_open: true))
+  expect set.possible() == [1] and set.sizes() == sizes(1, none)
+
+  crowd = Numbers.new([10, 20], at_least: Size.largest(), at_most: Size.largest(), is_open: true)
+  expect households(crowd).told_limits() == sizes(2, Size.largest())
+}
+
+test "an open set that's full has room for unlisted items again after a cancellation" {
+  var set = households(Numbers.new([10], excluded: [20], at_most: 1, is_open: true))
+  expect set.is_fully_known() and set.forced_out() == [2]
+
+  set.change_reply(1, :no)
+  expect set.is_open() and set.has(2) == :unknown
+}
