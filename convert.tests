@@ -1,6 +1,10 @@
 // Converting a description's items.
 
-import ./partset { Limits, PartialSet }
+import ./model {
+  Conversion, Description, expect_summary, images, is_in, members_of, numbers_below, size_of,
+  small_descriptions, smallest, verdict,
+}
+import ./partset { Answer, Limits, PartialSet }
 
 type Names = PartialSet<Text>
 type Numbers = PartialSet<Int>
@@ -120,4 +124,48 @@ test "an open set that's full has room for unlisted items again after a cancella
 
   set.change_reply(1, :no)
   expect set.is_open() and set.has(2) == :unknown
+}
+
+fn check_against_model(description: Description, conversion: Conversion) {
+  set = (description.build() else return).convert(item => Int(conversion[item]))
+  worlds = images(description.worlds(), conversion)
+  expect worlds.all(world => set.allows(members_of(world)))
+
+  // Limits force every maybe or none, so one that's needed stays in doubt while another is.
+  var needed = 0
+  for item in set.possible() {
+    if worlds.all(world => is_in(item, world)) { needed |= 1 << item }
+  }
+
+  if needed == 0 { return expect_summary(set, worlds) }
+  expect set.possible().size > size_of(needed) and set.sizes().at_least == smallest(worlds)
+  expect set.sizes().at_most == worlds.map(size_of).max()
+  for item in numbers_below(5) {
+    expect is_in(item, needed) or set.has(item) == verdict(worlds.map(world => is_in(item, world)))
+  }
+}
+
+test "a conversion allows every set that it could make, and knows what they agree on" (
+  description: Description,
+  conversion: Conversion,
+) {
+  check_against_model(description, conversion)
+}
+
+test "so does each way for three items to share new ones, in every small description" {
+  conversion: Conversion =
+    each([2, 0, 1, 3], [0, 0, 1, 1], [0, 1, 0, 2], [1, 0, 0, 0], [3, 3, 3, 3])
+  for description in small_descriptions() { check_against_model(description, conversion) }
+}
+
+test "new items keep the order of the old ones" (replies: [(u8, Answer)]) {
+  var guests = Numbers.exactly([])
+  guests.change_replies(replies.map(((guest, reply)) => (Int(guest), reply)))
+  var order = List<Int>()
+  for (guest, _) in replies { order.push_unique(guest / 10) }
+
+  set = households(guests)
+  expect set.certain() == order.filter(item => set.has(item) == :yes)
+  expect set.possible() == order.filter(item => set.has(item) == :unknown)
+  expect set.excluded() == order.filter(item => set.has(item) == :no)
 }

@@ -183,6 +183,29 @@ pub fn results(left: [Int], right: [Int], operation: fn(Int, Int) -> Int) -> Lis
   found
 }
 
+// The new item for each item that can be listed. Strangers may convert to anything.
+pub type Conversion = [Item; listed_count]
+
+// Every world that converting the members of one of these could make.
+pub fn images(worlds: [Int], conversion: Conversion) -> List<Int> {
+  sources = Set.of(worlds.map(world => {
+    var image = 0
+    for item, new_item in conversion {
+      if is_in(item, world) { image |= 1 << new_item }
+    }
+
+    (image, size_of(world >> listed_count))
+  }))
+
+  all_worlds.filter(
+    world => sources.any(
+      ((image, strangers)) => world & image == image
+        and size_of(world) <= size_of(image) + strangers
+        and (strangers == 0 or world != 0)
+    )
+  )
+}
+
 // The honest answer to a question about one world from each list.
 pub fn compare(left: [Int], right: [Int], holds: fn(Int, Int) -> Bool) -> Answer {
   can_hold = left.any(x => right.any(y => holds(x, y)))

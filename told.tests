@@ -1,6 +1,9 @@
 // What a description is told, as opposed to what its limits force.
 
-import ./model { Description, Item, Limit, Mention, expect_told, numbers_below, refusal }
+import ./model {
+  Conversion, Description, Item, Limit, Mention, expect_told, images, numbers_below, refusal,
+  smallest,
+}
 import ./partset { Answer, Limits, PartialSet }
 
 type Names = PartialSet<Text>
@@ -275,4 +278,37 @@ test "an operation's result is told its items, and only limits that they don't i
     expect set.told_limits().at_least == if at_least > set.certain().size { at_least } else { 0 }
     expect set.told_limits().at_most == if is_tighter { at_most } else { none }
   }
+}
+
+fn converted(before: Description, conversion: Conversion) -> Description {
+  var after = before, shared_seats = 0
+  for new_item, edit mention in after.mentions {
+    sources = numbers_below(conversion.size)
+      .filter(item => before.mentions[item] != :unlisted and conversion[item] == new_item)
+      .map(item => before.mentions[item])
+    shared_seats += max(sources.count(source => source == :certain) - 1, 0)
+    mention = if sources.is_empty() {
+      :unlisted
+    } else if sources.has(:certain) {
+      :certain
+    } else if sources.has(:possible) or before.is_open {
+      :possible
+    } else {
+      :excluded
+    }
+  }
+
+  after.at_least = min(before.at_least, smallest(images(before.worlds(), conversion)))
+  if before.at_most is some(most) { after.at_most = most - shared_seats }
+  after
+}
+
+test "a conversion is told what still holds, and changes like any other set" (
+  start: Description,
+  conversion: Conversion,
+  steps: [Step],
+) {
+  set = (start.build() else return).convert(item => Int(conversion[item]))
+  expect_told(set, converted(start, conversion))
+  check_steps(set, converted(start, conversion), steps)
 }
