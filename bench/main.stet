@@ -24,6 +24,7 @@ fn main() {
   timed("difference", () => "{left.difference(right).sizes()}")
   timed("merge", () => "{left.merge(left).sizes()}")
   timed("overlaps", () => "{left.overlaps(right)}")
+  timed("convert to text", () => "{left.convert(item => "{item}").sizes()}")
   timed("one reply for each item", () => {
     for item in 0..count {
       if item < count / 2 { left.include(item) } else { left.exclude(item) }

@@ -96,3 +96,12 @@ pub fn one_large_change(count: Size) -> Bool {
   )
   set.forced_in() == numbers(count, count)
 }
+
+// Converts a set whose items stay apart, and one whose items fall into groups of mixed sizes.
+pub fn conversions(count: Size) -> Bool {
+  set = PartialSet.new(possible: numbers(0, 2 * count), at_least: count)
+  grouped = set.convert(item => if item < count { item } else { item * item % count })
+  set.convert(item => -item).sizes() == set.sizes()
+    and grouped.possible().size == count
+    and grouped.sizes().at_least < count / 2
+}

@@ -21,3 +21,4 @@ expect_linear 'waiting_list(count)'
 expect_linear 'second_thoughts(count)'
 expect_linear 'whole_sets(count)'
 expect_linear 'one_large_change(count)'
+expect_linear 'conversions(count)'
