@@ -6,6 +6,7 @@ pub module
 must only panic explicitly
 
 import ./answer as answers
+import ./gather { gathered_limits, gathered_roster }
 import ./limits as size_limits
 import ./overlap as overlaps { Overlap }
 import ./roster { Roster, size_after_is_bounded, size_is_bounded, sizes_only_narrow }
@@ -321,8 +322,9 @@ pub fn PartialSet.convert<T: Key + Copy + Owned, U: Key + Copy + Owned>(
   self,
   conversion: pure fn(T) -> U,
 ) -> PartialSet<U> {
-  var roster = @roster.convert(conversion)
-  limits = @roster.convert_limits(@limits, conversion, roster)
+  replies = @roster.listed.map((item, reply) => (conversion(item), reply))
+  var roster = gathered_roster(replies, @is_told_open())
+  limits = gathered_limits(replies, roster, @limits)
   roster.settle(limits)
   PartialSet { roster, limits }
 }

@@ -55,7 +55,7 @@ pub fn Roster.has_doubts(self) -> Bool { @is_open() or @possible_count() > 0 }
 
 // Only the claims about the counts show that a sum fits. An importer checks generic code again
 // without them, and couldn't be released, so the sum has to be in a function that isn't generic.
-fn add_count(count: Size, change: Int) -> Size {
+pub fn add_count(count: Size, change: Int) -> Size {
   proved require 0 <= count + change <= Size.largest()
 
   count + change
@@ -276,70 +276,6 @@ pub spec fn Roster.is_combination(
     @has(item) == rule(left.has(item), right.has(item))
       and @listed.has(item) == (left.listed.has(item) or right.listed.has(item))
   }
-}
-
-// Lists each item's new item, which is in if any old one that converts to it is. If the roster was
-// told open, an unlisted item may be one of those, so no new item is told out.
-pub fn Roster.convert<T: Key + Copy + Owned, U: Key + Copy + Owned>(
-  self,
-  conversion: pure fn(T) -> U,
-) -> Roster<U> {
-  var converted = Roster<U>.new(@is_told_open)
-  for item, reply in @listed {
-    new_item = conversion(item)
-    converted.record(new_item, reply.either(converted.reply(new_item)))
-  }
-
-  converted
-}
-
-// What these limits say about the converted roster. Members that share a new item count once there.
-pub fn Roster.convert_limits<T: Key + Copy + Owned, U: Key + Copy + Owned>(
-  self,
-  limits: Limits,
-  conversion: pure fn(T) -> U,
-  converted: Roster<U>,
-) -> Limits {
-  fewest: Size = if @is_told_open {
-    // Any number of unlisted items may share one new item.
-    max(converted.in_count, 1)
-  } else {
-    spare = @in_count + @maybe_count - limits.at_least
-    group_sizes = @maybe_groups(conversion, converted).values()
-    add_count(converted.in_count, fewest_groups_left(group_sizes, spare))
-  }
-
-  // The maybes have as many seats left as they had.
-  at_most = limits.at_most.map(most => add_count(most, converted.in_count - @in_count))
-  Limits { at_least: min(limits.at_least, fewest), at_most }
-}
-
-// For each maybe of the converted roster, how many maybes of this one convert to it.
-fn Roster.maybe_groups<T: Key + Copy + Owned, U: Key + Copy + Owned>(
-  self,
-  conversion: pure fn(T) -> U,
-  converted: Roster<U>,
-) -> Map<U, Int> {
-  var groups = Map<U, Int>()
-  for item, reply in @listed {
-    if reply != :unknown { continue }
-    new_item = conversion(item)
-    if converted.reply(new_item) == :unknown { groups.increment(new_item) }
-  }
-
-  groups
-}
-
-// The fewest groups that still have a member after `spare` members are left out, which is when the
-// smallest groups go first.
-fn fewest_groups_left(group_sizes: [Int], spare: Int) -> Size {
-  var left_out = 0
-  for at, size in group_sizes.sorted() {
-    left_out += size
-    if left_out > spare { return group_sizes.size - at }
-  }
-
-  0
 }
 
 // Every yes and every no of the earlier roster still stands.
