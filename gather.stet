@@ -1,38 +1,131 @@
 // Gathers up what a description was told once its items are converted. Each old item gives one
 // pair, of its new item and its reply, so a new item may have several.
 
+part proofs/gather
+
 import ./answer { Answer }
 import ./limits { Limits }
-import ./roster { Roster, add_count }
+import ./roster { Roster, add_count, size_is_count }
 
 // An item is in if any of its replies is. In an open set, an unlisted item may convert to it too,
 // so it starts as a maybe and is never told out.
 pub fn gathered_roster<T: Key + Copy + Owned>(replies: [(T, Answer)], is_open: Bool) -> Roster<T> {
+  claim result.is_told_open == is_open and is_gathered(result, replies)
+
   var roster = Roster<T>.new(is_open)
-  for (item, reply) in replies { roster.record(item, reply.either(roster.reply(item))) }
+  for at, (item, reply) in replies {
+    invariant roster.is_told_open == is_open and is_gathered(roster, replies[..at])
+
+    roster.record(item, reply.either(roster.reply(item)))
+  }
 
   roster
 }
 
+pub spec fn is_gathered<T: Key + Copy + Owned>(roster: Roster<T>, replies: [(T, Answer)]) -> Bool {
+  every item: T {
+    roster.listed.get(item)
+      == if replies.has((item, :yes)) {
+        some(:yes)
+      } else if replies.has((item, :unknown)) {
+        some(:unknown)
+      } else if replies.has((item, :no)) {
+        some(if roster.is_told_open { :unknown } else { :no })
+      } else {
+        none
+      }
+  }
+}
+
 // What the old limits say about that roster, where members that share an item count once.
-pub fn gathered_limits<T: Key + Copy + Owned>(
+internal fn gathered_limits<T: Key + Copy + Owned>(
   replies: [(T, Answer)],
   roster: Roster<T>,
   limits: Limits,
 ) -> Limits {
+  spec in_count = replies.count(((_, reply)) => reply == :yes)
+  spec candidates = replies.count(((_, reply)) => reply != :no)
+  proved require is_gathered(roster, replies), limits.spans(max(limits.at_least, in_count))
+  proved require roster.is_told_open or limits.at_least <= candidates
+  claim not result.intersection(roster.sizes()).is_empty()
+  claim if limits.at_most is some(most) {
+    result.at_most is some(new_most) and new_most - roster.in_count == most - in_count
+  } else {
+    result.at_most is none
+  }
+
+  claim result.at_least <= limits.at_least
+  claim if roster.is_told_open {
+    result.at_least == min(limits.at_least, max(roster.in_count, 1))
+  } else if candidates == roster.in_count + roster.maybe_count {
+    result.at_least == limits.at_least
+  }
+
+  claim every members: Set<T> {
+    if not roster.is_told_open and can_come_from(members, replies, roster, limits.at_least) {
+      result.at_least <= members.size
+    }
+  }
+
+  proof certain_items_gather(replies, roster)
   fewest: Size = if roster.is_told_open {
     // Any number of unlisted items may share one new item.
     max(roster.in_count, 1)
   } else {
-    groups = tally(doubtful_items(replies, roster))
-    spare = replies.count(((_, reply)) => reply != :no) - limits.at_least
-    add_count(roster.in_count, fewest_groups_left(groups.values(), spare))
+    add_count(roster.in_count, fewest_maybes(replies, roster, limits.at_least))
   }
 
   // The maybes have as many seats left as they had.
   freed = replies.count(((_, reply)) => reply == :yes) - roster.in_count
   at_most = limits.at_most.map(most => add_count(most, -freed))
   Limits { at_least: min(limits.at_least, fewest), at_most }
+}
+
+// Whether the members fit the roster, and this many old items that aren't out convert to them.
+pub spec fn can_come_from<T: Key + Copy + Owned>(
+  members: Set<T>,
+  replies: [(T, Answer)],
+  roster: Roster<T>,
+  at_least: Int,
+) -> Bool {
+  roster.replies_allow(members)
+    and at_least <= replies.count(((item, reply)) => reply != :no and members.has(item))
+}
+
+// The fewest of a closed roster's maybes that make room for at least this many old items.
+fn fewest_maybes<T: Key + Copy + Owned>(
+  replies: [(T, Answer)],
+  roster: Roster<T>,
+  at_least: Size,
+) -> Size {
+  spec candidates = replies.count(((_, reply)) => reply != :no)
+  proved require is_gathered(roster, replies), not roster.is_told_open, at_least <= candidates
+  claim roster.maybe_count - (candidates - at_least) <= result <= roster.maybe_count
+  claim result <= max(at_least - replies.count(((_, reply)) => reply == :yes), 0)
+  claim every members: Set<T> {
+    if can_come_from(members, replies, roster, at_least) {
+      roster.in_count + result <= members.size
+    }
+  }
+
+  doubtful = doubtful_items(replies, roster)
+  groups = tally(doubtful)
+  spare = replies.count(((_, reply)) => reply != :no) - at_least
+  fewest = fewest_groups_left(groups.values(), spare)
+  proof size_is_count(groups.keys(), told(roster, :unknown), _ => true)
+  prove doubtful.size + replies.count(((_, reply)) => reply == :yes) <= candidates
+  prove every members: Set<T> {
+    if can_come_from(members, replies, roster, at_least) {
+      roster.in_count + fewest <= members.size
+    }
+  } by {
+    groups_add_up(doubtful, groups, members)
+    prove doubtful.count(item => not members.has(item)) <= spare
+    enough_groups_are_left(groups, members, spare, fewest)
+    groups_left_are_members(groups, roster, members)
+  }
+
+  fewest
 }
 
 // Each of the roster's maybes, once for each old maybe that converts to it.
@@ -43,8 +136,15 @@ fn doubtful_items<T: Key + Copy + Owned>(replies: [(T, Answer)], roster: Roster<
 }
 
 fn tally<T: Key + Copy + Owned>(items: [T]) -> Map<T, Int> {
+  claim is_tally(result, items) and result.values().sum() == items.size
+  claim every count in result.values() { count >= 1 }
+
   var counts = Map<T, Int>()
-  for item in items { counts.increment(item) }
+  for at, item in items {
+    invariant is_tally(counts, items[..at]) and counts.values().sum() == at
+
+    counts.increment(item)
+  }
 
   counts
 }
@@ -53,11 +153,20 @@ fn tally<T: Key + Copy + Owned>(items: [T]) -> Map<T, Int> {
 // smallest groups go first.
 fn fewest_groups_left(group_sizes: [Int], spare: Int) -> Size {
   proved require spare >= 0, every size in group_sizes { size >= 1 }
+  claim group_sizes.size - spare <= result <= group_sizes.size
+  claim result <= max(group_sizes.sum() - spare, 0)
+  claim result == 0 or always_exceed(group_sizes, group_sizes.size - result + 1, spare)
 
   sizes = group_sizes.sorted()
   var room = spare
   for at, size in sizes {
-    if size > room { return sizes.size - at }
+    invariant room == spare - sizes[..at].sum() and 0 <= room <= spare - at
+
+    if size > room {
+      proof smallest_make_least_total(group_sizes, sizes, at)
+      return sizes.size - at
+    }
+
     room -= size
   }
 

@@ -1,9 +1,10 @@
 // Laws that relate several calls. This file is only here for its proofs, and users can't import it.
 
 import ./examples { doubtful_item, example_for_item, example_of_size }
+import ./gather { told }
 import ./overlap as overlaps
 import ./partset { Answer, Limits, PartialSet }
-import ./roster { counts_over, sizes_only_narrow }
+import ./roster { Roster, counts_over, size_is_bounded, size_is_count, sizes_only_narrow }
 
 // A yes or a no holds of every set that's allowed.
 pub proof fn size_answers_are_never_wrong(set: PartialSet<Int>, members: Set<Int>) {
@@ -300,4 +301,168 @@ proof fn can_differ(a: PartialSet<Int>, b: PartialSet<Int>) {
   y = example_of_size(b.roster, b.sizes(), b.sizes().at_least)
   x = example_for_item(a.roster, a.sizes(), item, not y.has(item))
   prove fits(a, x) and fits(b, y) and x != y and y != x
+}
+
+// A Map stands for the caller's conversion. Sets are finite, so some Map does whatever that could.
+fn look_up(new_items: Map<Int, Int>, item: Int) -> Int { new_items.get(item) else item }
+
+// What a conversion is told, in terms of the old items that convert to each new one. The last claim
+// is that it rules out no set that converting the members could make.
+pub fn converted(set: PartialSet<Int>, new_items: Map<Int, Int>) -> PartialSet<Int> {
+  claim result.is_told_open() == set.is_told_open() and result.is_open() == set.is_open()
+  claim every new_item: Int {
+    result.lists(new_item)
+      == any item: Int { set.lists(item) and look_up(new_items, item) == new_item }
+  }
+
+  claim has_converted_replies(result.roster, set.roster, new_items)
+  claim if set.told_limits().at_most is some(most) {
+    result.told_limits().at_most is some(new_most)
+      and new_most - result.roster.in_count == most - set.roster.in_count
+  } else {
+    result.told_limits().at_most is none
+  }
+
+  claim result.told_limits().at_least <= set.told_limits().at_least
+  claim if set.is_told_open() {
+    result.told_limits().at_least == min(set.told_limits().at_least, max(result.roster.in_count, 1))
+  } else if result.roster.sizes() == set.roster.sizes() {
+    result.told_limits().at_least == set.told_limits().at_least
+  }
+
+  claim every x: Set<Int>, z: Set<Int> {
+    if set.allows(x) and is_image(z, x, new_items) { result.allows(z) }
+  } by {
+    image_fits_replies(set.roster, result.roster, new_items, x, z)
+    size_is_bounded(result.roster, z)
+    seats_are_kept(set.roster, result.roster, new_items, x, z)
+    if set.is_told_open() {
+      prove x.size == 0 or z.has(look_up(new_items, x.keys()[0]))
+    } else {
+      members_have_replies(set.roster, new_items, x, z)
+    }
+
+    prove result.told_limits().at_least <= z.size
+    prove result.told_limits().has(z.size)
+  }
+
+  spec replies = set.roster.listed.map((item, reply) => (look_up(new_items, item), reply))
+  prove replies.count(((_, reply)) => reply != :no) == set.roster.in_count + set.roster.maybe_count
+  set.convert(item => look_up(new_items, item))
+}
+
+// Whether converting each member of x makes z.
+spec fn is_image(z: Set<Int>, x: Set<Int>, new_items: Map<Int, Int>) -> Bool {
+  x.all(item => z.has(look_up(new_items, item)))
+    and z.all(new_item => x.any(item => look_up(new_items, item) == new_item))
+}
+
+// A new item is in if any of its old ones is, and out only if all are and the set is told closed.
+spec fn has_converted_replies(
+  after: Roster<Int>,
+  before: Roster<Int>,
+  new_items: Map<Int, Int>,
+) -> Bool {
+  every new_item: Int {
+    is_in = any item: Int {
+      before.reply(item) == :yes and look_up(new_items, item) == new_item
+    }
+
+    may_be_in = any item: Int {
+      before.reply(item) != :no and look_up(new_items, item) == new_item
+    }
+
+    after.reply(new_item)
+      == if is_in { :yes } else if may_be_in or before.is_told_open { :unknown } else { :no }
+  }
+}
+
+proof fn image_fits_replies(
+  before: Roster<Int>,
+  after: Roster<Int>,
+  new_items: Map<Int, Int>,
+  x: Set<Int>,
+  z: Set<Int>,
+) {
+  require has_converted_replies(after, before, new_items)
+  require before.replies_allow(x), is_image(z, x, new_items)
+  claim after.replies_allow(z)
+}
+
+// Each member that isn't told in adds at most one new member that isn't.
+proof fn seats_are_kept(
+  before: Roster<Int>,
+  after: Roster<Int>,
+  new_items: Map<Int, Int>,
+  x: Set<Int>,
+  z: Set<Int>,
+) {
+  require has_converted_replies(after, before, new_items)
+  require before.replies_allow(x), is_image(z, x, new_items)
+  claim z.size - after.in_count <= x.size - before.in_count
+
+  size_is_count(told(before, :yes), x.keys(), item => before.reply(item) == :yes)
+  others = x.keys().filter(item => before.reply(item) != :yes).map(item => look_up(new_items, item))
+  pigeonhole(z.keys(), item => item, told(after, :yes) + others)
+}
+
+// Each member of a closed set has a reply that isn't out.
+proof fn members_have_replies(
+  roster: Roster<Int>,
+  new_items: Map<Int, Int>,
+  x: Set<Int>,
+  z: Set<Int>,
+) {
+  require roster.replies_allow(x), not roster.is_told_open, is_image(z, x, new_items)
+
+  spec replies = roster.listed.map((item, reply) => (look_up(new_items, item), reply))
+  claim x.size <= replies.count(((item, reply)) => reply != :no and z.has(item))
+
+  sources = roster.listed.entry_list()
+    .filter(entry => entry.value != :no and z.has(look_up(new_items, entry.key)))
+    .map(entry => entry.key)
+  pigeonhole(x.keys(), item => item, sources)
+}
+
+spec fn stay_apart(roster: Roster<Int>, new_items: Map<Int, Int>) -> Bool {
+  every a: Int, b: Int {
+    if roster.listed.has(a) and roster.listed.has(b) and a != b {
+      look_up(new_items, a) != look_up(new_items, b)
+    }
+  }
+}
+
+// Nothing is lost if the set is told closed and its listed items stay apart.
+pub fn renamed(set: PartialSet<Int>, new_items: Map<Int, Int>) -> PartialSet<Int> {
+  proved require not set.is_told_open(), stay_apart(set.roster, new_items)
+  claim result.told_limits() == set.told_limits() and result.sizes() == set.sizes()
+  claim every item: Int {
+    if set.lists(item) {
+      result.reply(look_up(new_items, item)) == set.reply(item)
+        and result.has(look_up(new_items, item)) == set.has(item)
+    }
+  }
+
+  after = converted(set, new_items)
+  proof count_is_kept(set.roster, after.roster, new_items, :yes)
+  proof count_is_kept(set.roster, after.roster, new_items, :unknown)
+  after
+}
+
+proof fn count_is_kept(
+  before: Roster<Int>,
+  after: Roster<Int>,
+  new_items: Map<Int, Int>,
+  reply: Answer,
+) {
+  require has_converted_replies(after, before, new_items), stay_apart(before, new_items)
+  require not before.is_told_open, not after.is_told_open, reply != :no
+  claim told(after, reply).size == told(before, reply).size
+
+  pigeonhole(told(before, reply), item => look_up(new_items, item), told(after, reply))
+  pigeonhole(
+    told(after, reply),
+    item => item,
+    told(before, reply).map(item => look_up(new_items, item)),
+  )
 }

@@ -55,7 +55,7 @@ pub fn Roster.has_doubts(self) -> Bool { @is_open() or @possible_count() > 0 }
 
 // Only the claims about the counts show that a sum fits. An importer checks generic code again
 // without them, and couldn't be released, so the sum has to be in a function that isn't generic.
-pub fn add_count(count: Size, change: Int) -> Size {
+internal fn add_count(count: Size, change: Int) -> Size {
   proved require 0 <= count + change <= Size.largest()
 
   count + change

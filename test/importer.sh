@@ -53,9 +53,12 @@ fn make_every_call<T: Key + Copy + Owned>(first: T, second: T) {
   forced = [changed.forced_in().size, changed.forced_out().size]
   told = "{changed.reply(first)} {changed.told_limits()} {changed.is_told_open()} {forced}"
 
+  flags = set.convert(item => item == first)
+  swapped = flags.convert(is_first => if is_first { second } else { first })
+
   lists = [set.certain(), set.possible(), set.excluded(), set.disputed_with(other)]
   facts = [set.is_open(), set.is_fully_known(), set.allows(Set.of([first])), set == other]
-  alone = [set.has(first), set.is_empty(), set.has_size(1)]
+  alone = [set.has(first), set.is_empty(), set.has_size(1), swapped.has(second)]
   compared = [set.is_subset_of(other), set.overlaps(other), set.is_same_as(set)]
   sizes = set.difference(other).sizes()
   Console.print("{lists.map(list => list.size)} {facts} {alone} {compared} {sizes} {told}")
@@ -74,5 +77,5 @@ fn main() {
 }
 END
 
-answers='[1, 0, 1, 2] [false, true, true, false] [yes, no, yes] [no, no, yes] exactly 1'
+answers='[1, 0, 1, 2] [false, true, true, false] [yes, no, yes, yes] [no, no, yes] exactly 1'
 expect_release "$answers unknown 0 to 1 true [0, 1]"

@@ -1,0 +1,130 @@
+part of gather
+
+// The listed items that have this reply.
+pub spec fn told<T: Key + Copy + Owned>(roster: Roster<T>, reply: Answer) -> [T] {
+  opaque
+
+  require reply != :no
+  claim result.size == if reply == :yes { roster.in_count } else { roster.maybe_count }
+  claim result.all_distinct(item => item)
+  claim every item: T { result.has(item) == (roster.listed.get(item) == reply) }
+
+  roster.listed.entry_list().filter(entry => entry.value == reply).map(entry => entry.key)
+}
+
+// Each certain item of the roster comes from one or more old ones.
+proof fn certain_items_gather<T: Key + Copy + Owned>(replies: [(T, Answer)], roster: Roster<T>) {
+  require is_gathered(roster, replies)
+
+  spec in_count = replies.count(((_, reply)) => reply == :yes)
+  claim min(in_count, 1) <= roster.in_count <= in_count
+
+  certain = replies.filter(((_, reply)) => reply == :yes).map(((item, _)) => item)
+  pigeonhole(told(roster, :yes), item => item, certain)
+  if in_count > 0 { prove told(roster, :yes).has(certain[0]) }
+}
+
+spec fn is_tally<T: Key + Copy + Owned>(counts: Map<T, Int>, items: [T]) -> Bool {
+  every item: T {
+    counts.has(item) == items.has(item)
+      and (counts.get(item) else 0) == items.count(each => each == item)
+  }
+}
+
+// The items that aren't members can be counted group by group.
+proof fn groups_add_up<T: Key + Copy + Owned>(items: [T], groups: Map<T, Int>, members: Set<T>) {
+  require is_tally(groups, items)
+  claim groups.entry_list().sum(group => if members.has(group.key) { 0 } else { group.value })
+    == items.count(item => not members.has(item))
+
+  counts_add_up(items, groups.entry_list(), members)
+}
+
+proof fn counts_add_up<T: Key + Copy + Owned>(
+  items: [T],
+  groups: [MapEntry<T, Int>],
+  members: Set<T>,
+) {
+  require groups.all_distinct(group => group.key)
+  require every group in groups { group.value == items.count(item => item == group.key) }
+  claim groups.sum(group => if members.has(group.key) { 0 } else { group.value })
+    == items.count(item => not members.has(item) and groups.any(group => group.key == item))
+
+  if groups.size > 0 { counts_add_up(items, groups[..groups.size - 1], members) }
+}
+
+// No `count` of the sizes add up to less than this, whatever `typical` is. It takes each to be of
+// the typical size, and then allows for all the smaller ones.
+spec fn least_total(sizes: [Int], count: Int, typical: Int) -> Int {
+  count * typical - sizes.sum(size => max(typical - size, 0))
+}
+
+// Whether that shows that any `count` of the sizes add up to more than `spare`.
+spec fn always_exceed(sizes: [Int], count: Int, spare: Int) -> Bool {
+  any typical in sizes { typical >= 1 and least_total(sizes, count, typical) > spare }
+}
+
+// The smallest sizes add up to just that total, if the largest of them is taken as typical.
+proof fn smallest_make_least_total(sizes: [Int], sorted: [Int], at: Int) {
+  require is_permutation(sizes, sorted), sorted.is_sorted(), 0 <= at < sorted.size
+  require every size in sizes { size >= 1 }
+  claim least_total(sizes, at + 1, sorted[at]) == sorted[..at].sum() + sorted[at]
+  claim sizes.sum() >= sorted[..at].sum() + sorted[at] + sorted.size - at - 1
+  claim sizes.has(sorted[at])
+
+  typical = sorted[at]
+  permutation_sum(sizes, sorted, size => max(typical - size, 0))
+  prove sorted[at..].sum(size => max(typical - size, 0)) == 0
+  shortfalls_add_up(sorted[..at], typical)
+}
+
+proof fn shortfalls_add_up(sizes: [Int], typical: Int) {
+  require every size in sizes { size <= typical }
+  claim sizes.sum(size => max(typical - size, 0)) == sizes.size * typical - sizes.sum()
+}
+
+proof fn no_total_is_less<T: Key + Copy + Owned>(
+  groups: [MapEntry<T, Int>],
+  members: Set<T>,
+  typical: Int,
+) {
+  claim groups.sum(group => if members.has(group.key) { 0 } else { group.value })
+    >= groups.count(group => not members.has(group.key)) * typical
+      - groups.sum(group => max(typical - group.value, 0))
+}
+
+// If the groups that are gone had at most `spare` members between them, `fewest` groups are left.
+proof fn enough_groups_are_left<T: Key + Copy + Owned>(
+  groups: Map<T, Int>,
+  members: Set<T>,
+  spare: Int,
+  fewest: Int,
+) {
+  require fewest == 0 or always_exceed(groups.values(), groups.size - fewest + 1, spare)
+  require groups.entry_list().sum(group => if members.has(group.key) { 0 } else { group.value })
+    <= spare
+  claim fewest <= groups.entry_list().count(group => members.has(group.key))
+
+  gone = groups.entry_list().count(group => not members.has(group.key))
+  prove every typical in groups.values() {
+    least_total(groups.values(), gone, typical) <= spare
+  } by {
+    no_total_is_less(groups.entry_list(), members, typical)
+  }
+}
+
+// The groups that are left are members, beside the certain ones.
+proof fn groups_left_are_members<T: Key + Copy + Owned>(
+  groups: Map<T, Int>,
+  roster: Roster<T>,
+  members: Set<T>,
+) {
+  require roster.replies_allow(members), every item, _ in groups { roster.reply(item) == :unknown }
+  claim roster.in_count + groups.entry_list().count(group => members.has(group.key)) <= members.size
+
+  left = groups.entry_list().filter(group => members.has(group.key)).map(group => group.key)
+  prove left.all_distinct(item => item)
+  prove every item in left { members.has(item) and not told(roster, :yes).has(item) }
+  prove (told(roster, :yes) + left).all_distinct(item => item)
+  pigeonhole(told(roster, :yes) + left, item => item, members.keys())
+}
