@@ -1,5 +1,5 @@
 # partset
-A Stet package for sets that are only partly known: some members are certain, some are possible, and the size has limits. You can combine such sets, merge what two people know about one, change replies and limits, and ask questions, which are answered `:yes`, `:no` or `:unknown`.
+A Stet package for sets that are only partly known: some members are certain, some are possible, and the size has limits. You can combine such sets, merge what two people know about one, change replies and limits, convert the items, and ask questions, which are answered `:yes`, `:no` or `:unknown`.
 
 Add it to your program with `stet add DIR local/partset`, where DIR is this folder. Code under `must not panic` can't call it, but code under `must only panic explicitly` can.
 
@@ -42,6 +42,7 @@ An item can be of any type that can be copied and kept as a Map's key. A descrip
 | Describe a set | `new(certain, possible, excluded, at_least, at_most, is_open)`, leaving out any that you like, or `exactly(items)` or `unknown()` |
 | Combine two sets | `union(other)`, `intersection(other)`, `difference(other)` |
 | Pool two descriptions of one set | `merge(other)` |
+| Convert the items, to any type | `convert(conversion)` |
 | Add a fact in place | `include(item)`, `exclude(item)`, `limit_size(at_least, at_most)`, and `close()`, which rules out unlisted items |
 | Change what was told, in place | `change_reply(item, reply)`, `change_replies(pairs)`, `replace_limits(at_least, at_most)`, `reopen()` |
 | Get an `Answer` | `has(item)`, `is_empty()`, `has_size(at_least, at_most)`, `is_subset_of(other)`, `overlaps(other)`, `is_same_as(other)` |
@@ -54,7 +55,7 @@ An item can be of any type that can be copied and kept as a Map's key. A descrip
 
 A size limit is a `Size`, so one that's negative or over 2^56 is a caller's mistake, which is checked on each call. Convert a number from outside first, as in `most = Size.of(seats) else fail …`. Don't write `at_most: Size.of(seats)`: a negative number gives none, which means no limit.
 
-Adding a fact, changing one reply, replacing the limits, reopening and asking about one set take constant time, amortized. `change_replies` is linear in the number of pairs, however large the set is. The calls that take two sets, or take or give a list, are linear. bench/main.stet times them: a union of two sets of a million items takes about half a second. So add replies one at a time with `include` and `exclude`, since merging each one in takes quadratic time.
+Adding a fact, changing one reply, replacing the limits, reopening and asking about one set take constant time, amortized. `change_replies` is linear in the number of pairs, however large the set is. The calls that take two sets, or take or give a list, are linear, and `convert` is about linear. bench/main.stet times them: a union of two sets of a million items takes about half a second. So add replies one at a time with `include` and `exclude`, since merging each one in takes quadratic time.
 
 ## Told and forced
 A description keeps what it was *told* apart from what its limits *force*. It's told a reply for each listed item, two size limits, and whether it's open. A reply is an `Answer`: `:yes` for in, `:no` for out and `:unknown` for maybe. An unlisted item's reply is maybe if the set was told open, and otherwise out. So at a full table, `has("Hal")` is `:no` while `reply("Hal")` is still `:unknown`.
@@ -73,16 +74,41 @@ A fact only narrows, and is refused if it goes against what's told or forced. A 
 
 `==` compares which items are listed and which sets are allowed, and not what was told. So two equal descriptions may differ after the same change, and `==` can't tell you that nothing was told since you saved a copy.
 
+## Converting items
+`convert` describes the set that converting each member would make. It never fails, leaves the original alone, and lists the new items in the order of the old ones. The conversion is a `pure fn`, and is called once for each listed item, even an excluded one.
+
+```stet
+import local/partset { PartialSet }
+
+fn main() {
+  numbers = Map<Text, Int>.of_pairs([("Ann", 14), ("Bo", 3), ("Cy", 9)])
+  dinner = PartialSet<Text>.new(certain: ["Ann", "Bo"], possible: ["Cy"], at_most: 2)
+  var by_number = dinner.convert(name => numbers[name])
+  Console.print("{by_number.certain()}")  // [14, 3]
+
+  // Cy was only shut out, so he's back in doubt when Ann cancels.
+  by_number.change_reply(14, :no)
+  Console.print("{by_number.possible()}")  // [9]
+}
+```
+
+If the set is told closed and no two listed items convert to the same one, its replies and limits come along unchanged. Otherwise the result keeps what still holds:
+- **Items that convert to the same one count once.** It takes the first one's place, and is told in if any of them was, out if all were, and otherwise maybe.
+- **The upper limit drops** by as much as the number of items told in does, so the maybes have as many seats left as before. The lower limit drops only as far as the smallest set that converting could make.
+- **An open set stays open, but its outs become maybes,** even while it's full, since an unlisted item might convert to the same new item. Unlisted items might also all convert to one, so the lower limit is at most the number of new items told in, or 1 if there are none. If you know that different items never convert to the same one, put those back with `exclude` and `limit_size`.
+
 ## What a description can't know
 - **Operands are independent.** `a.difference(a)` is about two sets that fit `a`, so it isn't known to be empty.
-- **A result has only members and sizes.** The union of "one of Ann and Bo" with "one of Cy and Di" is "two of the four", which also allows Ann with Bo.
+- **A result has only members and sizes.** The union of "one of Ann and Bo" with "one of Cy and Di" is "two of the four", which also allows Ann with Bo. Likewise, if at least two of Ann, Bo and Cy come, and Ann and Bo convert to one household, that household must come, but is left in doubt.
 - **An open set never runs out of unlisted items.** For a type with few values, leave the set closed and list them all, as in `possible: Color.all`, or some answers will stay unknown that needn't, and a contradiction may go unreported.
 
 ## What's proved
 - A union, intersection or difference allows every set that its operands could produce.
 - That result is as narrow as a description can be. The operands can reach each of its size limits, and each item that it leaves in doubt could go either way. The one exception is a limit past 2^56, which is loosened.
+- A converted description allows every set that converting the members could make, even if items share a new one. It lists just the new items of the listed ones, and has the replies, openness and upper limit given above. Its lower limit never rises, and an open set's is as given above.
+- If a set is told closed and its listed items stay apart, converting keeps its told limits, its `sizes()`, and each listed item's reply and answer.
 - A merge allows just the sets that both descriptions allow. Likewise, `new` and adding a fact allow just the sets that fit what was said.
-- Each call tells a description what the table above says. A fact or a change alters nothing that was told but what it names, and a repeated item's last reply counts.
+- Each call in the table under "Told and forced" tells a description what that says. A fact or a change alters nothing that was told but what it names, and a repeated item's last reply counts.
 - After a change, as at any other time, a description allows just the sets that fit what it's now told.
 - Two descriptions that are told the same agree on `has`, `sizes()`, `is_open()` and `is_fully_known()`, however they got there. Changing a listed item's reply and then changing it back restores `has` and `sizes()`.
 - `forced_in()` and `forced_out()` have just the listed items whose reply is maybe and whose answer is yes, or no.
@@ -92,7 +118,7 @@ A fact only narrows, and is refused if it goes against what's told or forced. A 
 - No description leaves an item in doubt that its size limits force in or out.
 - A yes or a no about a set is never wrong, and an unknown could go either way.
 - `certain()`, `possible()`, `excluded()` and `is_open()` agree with `has`, and list no item twice.
-- A description lists just the items that it was given, by `new`, by a fact, by a change or by either operand. Those are the ones that `close()` keeps.
+- A description lists just the items that it was given, by `new`, by a fact, by a change, by either operand or by a conversion. Those are the ones that `close()` keeps.
 - No arithmetic overflows, and no index is out of range.
 
 Where the proofs stop:
@@ -102,6 +128,8 @@ Where the proofs stop:
 
 ## What's only tested
 - The numbers in a `:no_size_fits` from `new`, `merge` or a change, and what `==` compares. These are checked against a model that tries every possible set, with four listed items. So are the rules above about operations, merges, facts, changes and questions.
+- That a conversion is as narrow as it can be without telling what's only forced. In particular, that a closed set's lower limit drops no further than it must when items share a new one. This is checked against the same model.
+- That changes don't pass between a conversion and its original, by example.
 - That a description equals a new one made from what it's now told, after generated runs of facts and changes.
 - That limits too large for a real `Set` act as smaller ones do, on generated descriptions.
 - The order in which items are listed, on generated lists.

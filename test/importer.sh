@@ -22,8 +22,20 @@ expect_release() {
   uniq printed.txt | diff expected.txt -
 }
 
-sed -n '/^```stet$/,/^```$/{/^```/!p;}' "$package/README.md" > src/main.stet
+# Prints README.md's first example, or its second, and so on.
+readme_example() {
+  awk -v wanted="$1" '
+    /^```$/ { is_inside = 0 }
+    is_inside { print }
+    /^```stet$/ { is_inside = ++count == wanted }
+  ' "$package/README.md"
+}
+
+readme_example 1 > src/main.stet
 expect_release '1 to 2' 'unknown' 'no' 'Sorry, Hal' 'Gus or Hal'
+
+readme_example 2 > src/main.stet
+expect_release '[14, 3]' '[9]'
 
 # Generic code is only checked if the program reaches it, so this makes every call.
 cat > src/main.stet <<'END'
