@@ -21,7 +21,6 @@ proof fn certain_items_gather<T: Key + Copy + Owned>(replies: [(T, Answer)], ros
 
   certain = replies.filter(((_, reply)) => reply == :yes).map(((item, _)) => item)
   pigeonhole(told(roster, :yes), item => item, certain)
-  if in_count > 0 { prove told(roster, :yes).has(certain[0]) }
 }
 
 spec fn is_tally<T: Key + Copy + Owned>(counts: Map<T, Int>, items: [T]) -> Bool {
