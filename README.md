@@ -105,29 +105,32 @@ If the set is told closed and no two listed items convert to the same one, its r
 ## What's proved
 - A union, intersection or difference allows every set that its operands could produce.
 - That result is as narrow as a description can be. The operands can reach each of its size limits, and each item that it leaves in doubt could go either way. The one exception is a limit past 2^56, which is loosened.
-- A converted description allows every set that converting the members could make, even if items share a new one. It lists just the new items of the listed ones, and has the replies, openness and upper limit given above. Its lower limit never rises, and an open set's is as given above.
-- If a set is told closed and its listed items stay apart, converting keeps its told limits, its `sizes()`, and each listed item's reply and answer.
+- A converted description allows every set that converting the members could make, even if items share a new one. It lists just what the listed items convert to.
+- Its replies, openness and limits follow the rules under "Converting items", and its lower limit never rises. One part is only tested: that a closed set's lower limit drops no further than it must when items share a new one.
+- If a set is told closed and no two listed items convert to the same one, converting keeps its told limits, its `sizes()`, and each listed item's reply and answer.
 - A merge allows just the sets that both descriptions allow. Likewise, `new` and adding a fact allow just the sets that fit what was said.
-- Each call in the table under "Told and forced" tells a description what that says. A fact or a change alters nothing that was told but what it names, and a repeated item's last reply counts.
+- Each call tells a description just what the table under "Told and forced" says. A fact or a change leaves the rest of what was told alone. If `change_replies` repeats an item, its last reply counts.
 - After a change, as at any other time, a description allows just the sets that fit what it's now told.
 - Two descriptions that are told the same agree on `has`, `sizes()`, `is_open()` and `is_fully_known()`, however they got there. Changing a listed item's reply and then changing it back restores `has` and `sizes()`.
 - `forced_in()` and `forced_out()` have just the listed items whose reply is maybe and whose answer is yes, or no.
 - A contradiction is reported only if no set fits, and a fact or a change that's refused alters nothing.
 - Every description, open or closed, allows some set of each size in its `sizes()`. So none hides a contradiction, and a merge succeeds only if some set fits both sides.
-- Each call reports the right kind of contradiction, and `limit_size` and `close` give the right numbers.
+- Each call reports the right kind of contradiction. A `:no_size_fits` from `limit_size`, `replace_limits` or `close` has the right numbers.
 - No description leaves an item in doubt that its size limits force in or out.
-- A yes or a no about a set is never wrong, and an unknown could go either way.
+- A yes or a no is true of every set that the description allows, and an unknown could go either way among those sets.
 - `certain()`, `possible()`, `excluded()` and `is_open()` agree with `has`, and list no item twice.
 - A description lists just the items that it was given, by `new`, by a fact, by a change, by either operand or by a conversion. Those are the ones that `close()` keeps.
 - No arithmetic overflows, and no index is out of range.
 
 Where the proofs stop:
-- They're checked for sets of Int, which has enough values that an open set never runs out. Over a small type, an open set may be wider than it needs to be, say unknown needlessly, or accept a size or a merge that no set fits.
+- The result of an operation or a conversion may allow sets that could never really happen. So it may say unknown where the answer was settled, or accept a fact that the originals rule out.
+- Once you change such a result, its answers follow from what it's told, and may be false of the originals. If two guests convert to one household and it cancels, only one seat is freed. To keep the answers true, change the original, and combine or convert again.
+- The proofs are for sets of Int, and conversions from Int to Int. Int has enough values that an open set never runs out. Over a small type, an open set may be wider than it needs to be, say unknown needlessly, or accept a size or a merge that no set fits.
 - "Every set" and "no set" mean those that a `Set` can hold, which is up to 2^32 - 1 items. Where a set is proved to exist, it may be larger, if the limits ask for that.
-- They cover calls that return, and so not running out of memory.
+- The proofs cover calls that return. They don't rule out running out of memory.
 
 ## What's only tested
-- The numbers in a `:no_size_fits` from `new`, `merge` or a change, and what `==` compares. These are checked against a model that tries every possible set, with four listed items. So are the rules above about operations, merges, facts, changes and questions.
+- The numbers in a `:no_size_fits` from `new`, `merge` or a change of replies, and what `==` compares. These are checked against a model that tries every possible set, with four listed items. So are the rules above about operations, merges, facts, changes and questions.
 - That a conversion is as narrow as it can be without telling what's only forced. In particular, that a closed set's lower limit drops no further than it must when items share a new one. This is checked against the same model.
 - That changes don't pass between a conversion and its original, by example.
 - That a description equals a new one made from what it's now told, after generated runs of facts and changes.
