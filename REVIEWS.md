@@ -22,3 +22,22 @@ Each follows README.md and NOTES.md, but could hurt a user. Worst first. In 2 an
 6. **A guest who was only shut out is told out by an operation, and `==` hides it.** `new([1], [2], at_most: 1)` equals `new([1], excluded: [2])`. After 1 cancels, 2 is possible in the first, but a no in the second, and in the first's earlier union with an empty set.
 
 The three limits that the owner has accepted act as NOTES.md says. `convert` makes the one about small types easier to meet: an open set converted to Bool accepts `limit_size(at_least: 3)`.
+
+## 2027-01-08, a second look at the same code
+**No bug found.**
+
+Tried, from programs that import the package, where the first review didn't look:
+- 1.4 million random steps against a new model that tries every set of six items and counts the unlisted ones. About 40% of the results were open. It compared every answer, what was told, the order of each list, `==` and the numbers in each contradiction, and found no difference.
+- One run of 200,000 of those steps on seven item types, with odd items such as `none`, `""` and the smallest Int, both built and released. Also for Int in JavaScript and WebAssembly. All printed the same.
+- 1,000 chains of 20 operations, merges and conversions on 2,000 items, each built from a known set. Every result allowed it.
+- 2,000 tasks that compete for 100 seats in `shared_state`, and a web page, which redraws even after a change that `==` hides.
+- Times at 50,000 and 200,000 items, with many ties, repeats and refusals, and with the description inside a Map.
+
+### More gaps for the owner to decide
+Each follows README.md and NOTES.md, but could hurt a user. Worst first.
+
+7. **Merging with an older copy silently undoes a change that loosened it.** Copy `new([1], [2], at_most: 1)`. In the original, change 1 to maybe and raise the limit to 2. Merged with the copy, 1 is told in, the limit is 1, and 2 is a no. That's right for two descriptions of one set, but README.md doesn't warn two hosts who each keep a copy.
+8. **A change accepts a misspelled item, even in a closed set.** In `new(["Ann"], ["Bo"], at_most: 1)`, `change_reply("ann", :no)` succeeds, Ann keeps her seat, and Bo stays shut out. With `:yes`, a stranger joins a closed list that has room. No call says whether an item is listed, short of searching the three lists.
+9. **Combining many sets one at a time takes quadratic time.** A running union of 20,000 sets, each with ten possible items of its own and at most 2, took 81 s. Combining them in halves gave the same sizes in 0.1 s. Each call is linear, as promised, but README.md warns of this only for `merge`.
+10. **The order of operations changes how much is known.** Let `a` be just one of 1 and 2, `b` just one of 3 and 4, and `c` exactly 1 and 2. `a.union(c).union(b)` has exactly 3 members, but `a.union(b).union(c)` has 2 to 4. Neither is wrong, since a result has only members and sizes.
+11. **A merge with a closed list turns a maybe into an out, which reopening doesn't undo.** Merge `new(possible: [1, 2])` with `new(possible: [1])`, and reopen the result. 3, whom nobody listed, is unknown, but 2 is a no, though 2 never declined.
