@@ -105,9 +105,44 @@ test "a lower limit drops to the fewest new items that could meet it" {
   expect households(Numbers.new([10], [11, 20], at_least: 2)).possible() == [2]
 }
 
-test "an item that the lower limit needs isn't told in" {
-  set = households(Numbers.new(possible: [10, 11, 20], at_least: 2))
-  expect set.reply(1) == :unknown and set.possible() == [1, 2] and set.sizes() == sizes(1, 2)
+test "a household that must come is told in" {
+  dinner = Names.new(possible: ["Ann", "Bo", "Cy"], at_least: 2, at_most: 2)
+  var set = dinner.convert(name => if name == "Cy" { "Lake" } else { "Hill" })
+  expect set.certain() == ["Hill"] and set.reply("Hill") == :yes and set.possible() == ["Lake"]
+  expect set.sizes() == sizes(1, 2) and set.told_limits() == sizes(1, 2)
+  expect set.exclude("Hill") fails :in_and_out
+  expect set.merge(Names.exactly(["Lake"])) fails :in_and_out
+
+  set.replace_limits()
+  expect set.has("Hill") == :yes and dinner.has("Ann") == :unknown
+}
+
+test "a household must come only if the other guests can't make up the number" {
+  var guests = Numbers.new([10], [11, 20, 21, 30], [31], at_least: 4)
+  four = households(guests)
+  expect four.certain() == [1, 2] and four.reply(1) == :yes and four.reply(2) == :yes
+  expect four.possible() == [3] and four.sizes() == sizes(2, 3)
+
+  guests.replace_limits(at_least: 3)
+  expect households(guests).certain() == [1] and households(guests).sizes() == sizes(2, 3)
+
+  guests.replace_limits(at_least: 4)
+  guests.reopen()
+  expect households(guests).certain() == [1] and households(guests).sizes() == sizes(1, none)
+}
+
+test "households that the new limits force in aren't told in" {
+  var set = households(Numbers.new(possible: [10, 11, 20, 21], at_least: 3))
+  expect set.forced_in() == [1, 2] and set.reply(1) == :unknown and set.reply(2) == :unknown
+
+  set.replace_limits()
+  expect set.possible() == [1, 2]
+}
+
+test "20,000 households must come if only one guest can stay away" {
+  set = households(Numbers.new(possible: numbers_below(200_001), at_least: 200_000))
+  expect set.possible().size == 1 and set.has(20_000) == :unknown
+  expect set.certain() == numbers_below(20_000) and set.sizes() == sizes(20_000, 20_001)
 }
 
 test "an open set's unlisted items may convert to an excluded one's item, or all to one" {
