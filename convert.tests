@@ -1,8 +1,8 @@
 // Converting a description's items.
 
 import ./model {
-  Conversion, Description, expect_summary, images, is_in, members_of, numbers_below, size_of,
-  small_descriptions, smallest, verdict,
+  Conversion, Description, Item, expect_summary, images, members_of, numbers_below,
+  small_descriptions, verdict,
 }
 import ./partset { Answer, Limits, PartialSet }
 
@@ -165,19 +165,7 @@ fn check_against_model(description: Description, conversion: Conversion) {
   set = (description.build() else return).convert(item => Int(conversion[item]))
   worlds = images(description.worlds(), conversion)
   expect worlds.all(world => set.allows(members_of(world)))
-
-  // Limits force every maybe or none, so one that's needed stays in doubt while another is.
-  var needed = 0
-  for item in set.possible() {
-    if worlds.all(world => is_in(item, world)) { needed |= 1 << item }
-  }
-
-  if needed == 0 { return expect_summary(set, worlds) }
-  expect set.possible().size > size_of(needed) and set.sizes().at_least == smallest(worlds)
-  expect set.sizes().at_most == worlds.map(size_of).max()
-  for item in numbers_below(5) {
-    expect is_in(item, needed) or set.has(item) == verdict(worlds.map(world => is_in(item, world)))
-  }
+  expect_summary(set, worlds)
 }
 
 test "a conversion allows every set that it could make, and knows what they agree on" (
@@ -191,6 +179,23 @@ test "so does each way for three items to share new ones, in every small descrip
   conversion: Conversion =
     each([2, 0, 1, 3], [0, 0, 1, 1], [0, 1, 0, 2], [1, 0, 0, 0], [3, 3, 3, 3])
   for description in small_descriptions() { check_against_model(description, conversion) }
+}
+
+// The model lists too few items for several households to be needed while another isn't.
+test "among eight guests, a household is certain just if every party has one of it" (
+  guests: [(Item, Answer); 8],
+) {
+  var set = Numbers.exactly([])
+  for guest, (_, reply) in guests { set.change_reply(guest, reply) }
+  for at_least in 0..=guests.count(((_, reply)) => reply != :no) {
+    set.replace_limits(at_least)
+    parties = numbers_below(1 << guests.size).map(members_of).filter(party => set.allows(party))
+    converted = set.convert(guest => Int(guests[guest].0))
+    for household in 0..4 {
+      expect converted.has(household)
+        == verdict(parties.map(party => party.any(guest => guests[guest].0 == household)))
+    }
+  }
 }
 
 test "new items keep the order of the old ones" (replies: [(u8, Answer)]) {

@@ -351,6 +351,27 @@ pub fn converted(set: PartialSet<Int>, new_items: Map<Int, Int>) -> PartialSet<I
   set.convert(item => look_up(new_items, item))
 }
 
+// A conversion leaves nothing in doubt that must be in: unless a new item is certain, some set does
+// without it. Nothing is known of what an open set's unlisted items convert to.
+pub fn converted_answer(set: PartialSet<Int>, new_items: Map<Int, Int>, new_item: Int) -> Answer {
+  claim result == :yes
+    or any x: SpecSet<Int> { fits(set, x) and does_without(x, set, new_items, new_item) }
+
+  converted(set, new_items).has(new_item)
+}
+
+// Whether no member of x is a listed item that converts to the new one.
+spec fn does_without(
+  x: SpecSet<Int>,
+  set: PartialSet<Int>,
+  new_items: Map<Int, Int>,
+  new_item: Int,
+) -> Bool {
+  every item: Int {
+    not (x.has(item) and set.lists(item) and look_up(new_items, item) == new_item)
+  }
+}
+
 // Whether converting each member of x makes z.
 spec fn is_image(z: Set<Int>, x: Set<Int>, new_items: Map<Int, Int>) -> Bool {
   x.all(item => z.has(look_up(new_items, item)))

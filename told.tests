@@ -1,7 +1,7 @@
 // What a description is told, as opposed to what its limits force.
 
 import ./model {
-  Conversion, Description, Item, Limit, Mention, expect_told, images, numbers_below, refusal,
+  Conversion, Description, Item, Limit, Mention, expect_told, images, is_in, numbers_below, refusal,
   smallest,
 }
 import ./partset { Answer, Limits, PartialSet }
@@ -298,8 +298,17 @@ fn converted(before: Description, conversion: Conversion) -> Description {
     }
   }
 
-  after.at_least = min(before.at_least, smallest(images(before.worlds(), conversion)))
+  made = images(before.worlds(), conversion)
+  after.at_least = min(before.at_least, smallest(made))
   if before.at_most is some(most) { after.at_most = most - shared_seats }
+
+  // An item that every converted set has is told in, unless the new limits force it.
+  allowed = after.worlds()
+  for item, edit mention in after.mentions {
+    is_forced = allowed.all(world => is_in(item, world))
+    if made.all(world => is_in(item, world)) and not is_forced { mention = :certain }
+  }
+
   after
 }
 
