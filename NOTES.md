@@ -1,8 +1,7 @@
 # Notes
 
 ## Open questions
-1. **Should a caller be able to promise that a conversion never gives two items the same new one?** The ticket doesn't promise it, and an open set's unlisted items can't be checked. So an out reply or a lower limit that came along from an open set could give a wrong answer. Rules 1 and 5 outrank the ticket there: an out becomes a maybe, and the lower limit drops.
-2. **Should a converted item be told in if the lower limit needs it, but not every other maybe?** Take at least two of Ann, Bo and Cy, where Ann and Bo convert to one household. That household must come, but limits force all maybes or none. It's left in doubt, since telling it in would turn what's only forced into a reply.
+None.
 
 ## Rules that must always hold
 1. Every set that the operands could really produce is allowed by their union, intersection or difference. Likewise, a converted description allows every set that converting the members could make.
@@ -14,6 +13,7 @@
 7. However it got there, a description answers as a new one would that was made from what it's now told, apart from the order of its lists.
 8. A change alters nothing that was told but what it names, and a refused change alters nothing at all.
 9. Converting leaves the original as it was, and a later change to either one doesn't reach the other.
+10. A converted description is certain of every item that's in all the sets that converting could make.
 
 They hold within three limits, which the owner has accepted:
 - An open set never runs out of unlisted items, even if its type has few values.
@@ -31,8 +31,9 @@ They hold within three limits, which the owner has accepted:
 - A merge is told each item's more definite reply and the tighter limits, and is told open only if both sides were.
 - A union, intersection or difference is told its own items, whether it's open, and each size limit that's tighter than those imply. It doesn't follow later changes to its operands.
 - A conversion may give several old items the same new one. That's listed in the first one's place, and is told in if any of them was, out if all were, and otherwise maybe.
-- A converted description is told open if the original was. Then no new item is told out, even if the set is full, since an unlisted item might convert to it.
-- Converting lowers the upper limit by one for each item told in that shares its new item with an earlier one told in. It lowers the lower limit only as far as the smallest converted set, supposing that unlisted items could convert to anything.
+- Such a maybe is told in if every set that converting could make has it, unless the result's limits force it in. The limits are worked out first, and this doesn't alter them.
+- A converted description is told open if the original was. Then no new item is told out, even if the set is full, since an unlisted item might convert to it. Nor is any maybe told in, since unlisted items might convert to others. A caller can't promise that a conversion keeps items apart.
+- Converting lowers the upper limit by one for each old item told in that shares its new item with an earlier one told in. It lowers the lower limit only as far as the smallest converted set, supposing that unlisted items could convert to anything.
 - A change can give any item any reply, replace both limits, or reopen the set. If no set would fit, it's refused with the `:no_size_fits` that `new` would give.
 - When several replies change in one step, only the end result has to fit. A repeated item gets its last reply, and if it's new, its first place.
 - Reopening is never refused, and does nothing to a set that's told open. Items that were told out stay out.

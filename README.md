@@ -94,18 +94,20 @@ fn main() {
 
 If the set is told closed and no two listed items convert to the same one, its replies and limits come along unchanged. Otherwise the result keeps what still holds:
 - **Items that convert to the same one count once.** It takes the first one's place, and is told in if any of them was, out if all were, and otherwise maybe.
-- **The upper limit drops** by as much as the number of items told in does, so the maybes have as many seats left as before. The lower limit drops only as far as the smallest set that converting could make.
+- **The upper limit drops** by one for each old item told in that shares its new item with an earlier one told in, so the maybes have as many seats left as before. The lower limit drops only as far as the smallest set that converting could make.
+- **A new item that must be in is certain.** If two of Ann, Bo and Cy come, and Ann and Bo convert to one household, that household must come. It's only forced if the result's limits force it in. Otherwise it's told in, and stays in if you loosen them.
 - **An open set stays open, but its outs become maybes,** even while it's full, since an unlisted item might convert to the same new item. Unlisted items might also all convert to one, so the lower limit is at most the number of new items told in, or 1 if there are none. If you know that different items never convert to the same one, put those back with `exclude` and `limit_size`.
 
 ## What a description can't know
 - **Operands are independent.** `a.difference(a)` is about two sets that fit `a`, so it isn't known to be empty.
-- **A result has only members and sizes.** The union of "one of Ann and Bo" with "one of Cy and Di" is "two of the four", which also allows Ann with Bo. Likewise, if at least two of Ann, Bo and Cy come, and Ann and Bo convert to one household, that household must come, but is left in doubt.
+- **A result has only members and sizes.** The union of "one of Ann and Bo" with "one of Cy and Di" is "two of the four", which also allows Ann with Bo.
 - **An open set never runs out of unlisted items.** For a type with few values, leave the set closed and list them all, as in `possible: Color.all`, or some answers will stay unknown that needn't, and a contradiction may go unreported.
 
 ## What's proved
 - A union, intersection or difference allows every set that its operands could produce.
 - That result is as narrow as a description can be. The operands can reach each of its size limits, and each item that it leaves in doubt could go either way. The one exception is a limit past 2^56, which is loosened.
 - A converted description allows every set that converting the members could make, even if items share a new one. It lists just what the listed items convert to.
+- It's certain of every item that all of those sets have, supposing that an open set's unlisted items could convert to anything.
 - Its replies, openness and limits follow the rules under "Converting items", and its lower limit never rises. One part is only tested: that a closed set's lower limit drops no further than it must when items share a new one.
 - If a set is told closed and no two listed items convert to the same one, converting keeps its told limits, its `sizes()`, and each listed item's reply and answer.
 - A merge allows just the sets that both descriptions allow. Likewise, `new` and adding a fact allow just the sets that fit what was said.
@@ -131,7 +133,7 @@ Where the proofs stop:
 
 ## What's only tested
 - The numbers in a `:no_size_fits` from `new`, `merge` or a change of replies, and what `==` compares. These are checked against a model that tries every possible set, with four listed items. So are the rules above about operations, merges, facts, changes and questions.
-- That a conversion is as narrow as it can be without telling what's only forced. In particular, that a closed set's lower limit drops no further than it must when items share a new one. This is checked against the same model.
+- That a conversion is as narrow as a description can be. In particular, that a closed set's lower limit drops no further than it must when items share a new one. This is checked against the same model.
 - That changes don't pass between a conversion and its original, by example.
 - That a description equals a new one made from what it's now told, after generated runs of facts and changes.
 - That limits too large for a real `Set` act as smaller ones do, on generated descriptions.

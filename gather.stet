@@ -37,16 +37,29 @@ pub spec fn is_gathered<T: Key + Copy + Owned>(roster: Roster<T>, replies: [(T, 
   }
 }
 
+// Each of that roster's maybes, with the size of its *group*, the old maybes that convert to it. An
+// open set has no use for them, since unlisted items could meet its lower limit.
+pub fn gathered_groups<T: Key + Copy + Owned>(
+  replies: [(T, Answer)],
+  roster: Roster<T>,
+) -> Map<T, Int> {
+  claim roster.is_told_open or is_tally(result, doubtful_items(replies, roster))
+
+  if roster.is_told_open { Map() } else { tally(doubtful_items(replies, roster)) }
+}
+
 // What the old limits say about that roster, where members that share an item count once.
 internal fn gathered_limits<T: Key + Copy + Owned>(
   replies: [(T, Answer)],
   roster: Roster<T>,
+  groups: Map<T, Int>,
   limits: Limits,
 ) -> Limits {
   spec in_count = replies.count(((_, reply)) => reply == :yes)
   spec candidates = replies.count(((_, reply)) => reply != :no)
   proved require is_gathered(roster, replies), limits.spans(max(limits.at_least, in_count))
   proved require roster.is_told_open or limits.at_least <= candidates
+  proved require roster.is_told_open or is_tally(groups, doubtful_items(replies, roster))
   claim not result.intersection(roster.sizes()).is_empty()
   claim if limits.at_most is some(most) {
     result.at_most is some(new_most) and new_most - roster.in_count == most - in_count
@@ -72,7 +85,7 @@ internal fn gathered_limits<T: Key + Copy + Owned>(
     // Any number of unlisted items may share one new item.
     max(roster.in_count, 1)
   } else {
-    add_count(roster.in_count, fewest_maybes(replies, roster, limits.at_least))
+    add_count(roster.in_count, fewest_maybes(replies, roster, groups, limits.at_least))
   }
 
   // The maybes have as many seats left as they had.
@@ -96,10 +109,12 @@ pub spec fn can_come_from<T: Key + Copy + Owned>(
 fn fewest_maybes<T: Key + Copy + Owned>(
   replies: [(T, Answer)],
   roster: Roster<T>,
+  groups: Map<T, Int>,
   at_least: Size,
 ) -> Size {
   spec candidates = replies.count(((_, reply)) => reply != :no)
   proved require is_gathered(roster, replies), not roster.is_told_open, at_least <= candidates
+  proved require is_tally(groups, doubtful_items(replies, roster))
   claim roster.maybe_count - (candidates - at_least) <= result <= roster.maybe_count
   claim result <= max(at_least - replies.count(((_, reply)) => reply == :yes), 0)
   claim every members: Set<T> {
@@ -108,8 +123,7 @@ fn fewest_maybes<T: Key + Copy + Owned>(
     }
   }
 
-  doubtful = doubtful_items(replies, roster)
-  groups = tally(doubtful)
+  spec doubtful = doubtful_items(replies, roster)
   spare = replies.count(((_, reply)) => reply != :no) - at_least
   fewest = fewest_groups_left(groups.values(), spare)
   proof size_is_count(groups.keys(), told(roster, :unknown), _ => true)
@@ -128,6 +142,99 @@ fn fewest_maybes<T: Key + Copy + Owned>(
   fewest
 }
 
+// Tells in each maybe that the old lower limit can't be met without.
+internal fn tell_needed_in<T: Key + Copy + Owned>(
+  replies: [(T, Answer)],
+  edit roster: Roster<T>,
+  groups: Map<T, Int>,
+  at_least: Size,
+) {
+  proved require is_gathered(roster, replies)
+  proved require roster.is_told_open or at_least <= replies.count(((_, reply)) => reply != :no)
+  proved require roster.is_told_open or is_tally(groups, doubtful_items(replies, roster))
+  claim roster.is_told_open == old roster.is_told_open
+  claim roster.in_count + roster.maybe_count == old roster.in_count + old roster.maybe_count
+  claim 0
+    <= roster.in_count - old roster.in_count
+    <= if roster.is_told_open {
+      0
+    } else {
+      max(at_least - replies.count(((_, reply)) => reply == :yes), 0)
+    }
+
+  claim every item: T {
+    roster.listed.get(item)
+      == if is_needed_maybe(item, replies, old roster, at_least) {
+        some(:yes)
+      } else {
+        (old roster).listed.get(item)
+      }
+  }
+
+  needed = needed_items(replies, roster, groups, at_least)
+  for at, item in needed {
+    invariant roster.in_count == old roster.in_count + at
+    invariant roster.maybe_count == old roster.maybe_count - at
+    invariant every each: T {
+      roster.listed.get(each)
+        == if needed[..at].has(each) { some(:yes) } else { (old roster).listed.get(each) }
+    }
+
+    roster.record(item, :yes)
+  }
+}
+
+// Whether there'd be too few old items without those that convert to this maybe. In an open set,
+// unlisted items could make up the number.
+pub spec fn is_needed_maybe<T: Key + Copy + Owned>(
+  maybe: T,
+  replies: [(T, Answer)],
+  roster: Roster<T>,
+  at_least: Int,
+) -> Bool {
+  not roster.is_told_open
+    and roster.reply(maybe) == :unknown
+    and count_others(replies, maybe) < at_least
+}
+
+// How many old items aren't out, and convert to anything but this one.
+pub spec fn count_others<T: Key + Copy + Owned>(replies: [(T, Answer)], new_item: T) -> Int {
+  opaque
+
+  replies.count(((item, reply)) => reply != :no and item != new_item)
+}
+
+fn needed_items<T: Key + Copy + Owned>(
+  replies: [(T, Answer)],
+  roster: Roster<T>,
+  groups: Map<T, Int>,
+  at_least: Size,
+) -> List<T> {
+  proved require is_gathered(roster, replies)
+  proved require roster.is_told_open or at_least <= replies.count(((_, reply)) => reply != :no)
+  proved require roster.is_told_open or is_tally(groups, doubtful_items(replies, roster))
+  claim result.all_distinct(item => item)
+  claim result.size <= max(at_least - replies.count(((_, reply)) => reply == :yes), 0)
+  claim every item: T {
+    result.has(item) == is_needed_maybe(item, replies, roster, at_least)
+  }
+
+  if roster.is_told_open { return [] }
+  spec doubtful = doubtful_items(replies, roster)
+  spare = replies.count(((_, reply)) => reply != :no) - at_least
+  prove doubtful.size + replies.count(((_, reply)) => reply == :yes) <= at_least + spare
+  proof few_groups_exceed(groups.values(), spare)
+  prove every needed: T {
+    if roster.reply(needed) == :unknown {
+      count_others(replies, needed) + doubtful.count(item => item == needed) == at_least + spare
+    }
+  } by {
+    group_and_others_add_up(replies, roster, needed)
+  }
+
+  groups.filter_map((item, size) => if size > spare { item } else { none })
+}
+
 // Each of the roster's maybes, once for each old maybe that converts to it.
 fn doubtful_items<T: Key + Copy + Owned>(replies: [(T, Answer)], roster: Roster<T>) -> List<T> {
   replies
@@ -136,12 +243,11 @@ fn doubtful_items<T: Key + Copy + Owned>(replies: [(T, Answer)], roster: Roster<
 }
 
 fn tally<T: Key + Copy + Owned>(items: [T]) -> Map<T, Int> {
-  claim is_tally(result, items) and result.values().sum() == items.size
-  claim every count in result.values() { count >= 1 }
+  claim is_tally(result, items)
 
   var counts = Map<T, Int>()
   for at, item in items {
-    invariant is_tally(counts, items[..at]) and counts.values().sum() == at
+    invariant is_tally(counts, items[..at])
 
     counts.increment(item)
   }

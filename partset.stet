@@ -6,7 +6,7 @@ pub module
 must only panic explicitly
 
 import ./answer as answers
-import ./gather { gathered_limits, gathered_roster }
+import ./gather { gathered_groups, gathered_limits, gathered_roster, tell_needed_in }
 import ./limits as size_limits
 import ./overlap as overlaps { Overlap }
 import ./roster { Roster, size_after_is_bounded, size_is_bounded, sizes_only_narrow }
@@ -317,14 +317,23 @@ internal fn PartialSet.overlap(self, other: PartialSet<T>) -> Overlap {
 
 // Describes the set that converting each member would make, and lists the new items in the order of
 // the old ones. Replies, limits and openness come along, as far as they still hold when several old
-// items, listed or not, may convert to the same new one.
+// items, listed or not, may convert to the same new one. An item is certain if every such set has
+// it.
 pub fn PartialSet.convert<T: Key + Copy + Owned, U: Key + Copy + Owned>(
   self,
   conversion: pure fn(T) -> U,
 ) -> PartialSet<U> {
   replies = @roster.listed.map((item, reply) => (conversion(item), reply))
+  prove replies.count(((_, reply)) => reply == :yes) == @roster.in_count
   var roster = gathered_roster(replies, @is_told_open())
-  limits = gathered_limits(replies, roster, @limits)
+  groups = gathered_groups(replies, roster)
+  limits = gathered_limits(replies, roster, groups, @limits)
+
+  // Limits force every maybe in or none, so if only some are needed, those have to be told in.
+  if roster.forced_by(limits) != :yes {
+    tell_needed_in(replies, edit roster, groups, @limits.at_least)
+  }
+
   roster.settle(limits)
   PartialSet { roster, limits }
 }

@@ -1,7 +1,7 @@
 // Laws that relate several calls. This file is only here for its proofs, and users can't import it.
 
-import ./examples { doubtful_item, example_for_item, example_of_size }
-import ./gather { told }
+import ./examples { doubtful_item, example_for_item, example_of_size, joined, some_of, strangers }
+import ./gather { can_come_from, count_others, gathered_roster, told }
 import ./overlap as overlaps
 import ./partset { Answer, Limits, PartialSet }
 import ./roster { Roster, counts_over, size_is_bounded, size_is_count, sizes_only_narrow }
@@ -315,10 +315,10 @@ pub fn converted(set: PartialSet<Int>, new_items: Map<Int, Int>) -> PartialSet<I
       == any item: Int { set.lists(item) and look_up(new_items, item) == new_item }
   }
 
-  claim has_converted_replies(result.roster, set.roster, new_items)
+  claim has_converted_replies(result, set, new_items)
   claim if set.told_limits().at_most is some(most) {
     result.told_limits().at_most is some(new_most)
-      and new_most - result.roster.in_count == most - set.roster.in_count
+      and new_most - converted_ins(set.roster, new_items).size() == most - set.roster.in_count
   } else {
     result.told_limits().at_most is none
   }
@@ -326,29 +326,106 @@ pub fn converted(set: PartialSet<Int>, new_items: Map<Int, Int>) -> PartialSet<I
   claim result.told_limits().at_least <= set.told_limits().at_least
   claim if set.is_told_open() {
     result.told_limits().at_least == min(set.told_limits().at_least, max(result.roster.in_count, 1))
-  } else if result.roster.sizes() == set.roster.sizes() {
+  } else if result.roster.sizes().at_most == set.roster.sizes().at_most {
     result.told_limits().at_least == set.told_limits().at_least
   }
 
   claim every x: Set<Int>, z: Set<Int> {
     if set.allows(x) and is_image(z, x, new_items) { result.allows(z) }
+  }
+
+  // `convert` starts from these replies too, and works out its limits from them.
+  replies = set.roster.listed.map((item, reply) => (look_up(new_items, item), reply))
+  gathered = gathered_roster(replies, set.is_told_open())
+  prove replies.count(((_, reply)) => reply == :yes) == set.roster.in_count
+  prove replies.count(((_, reply)) => reply != :no) == set.roster.in_count + set.roster.maybe_count
+  prove has_shared_replies(gathered, set.roster, new_items)
+  proof ins_are_gathered(set.roster, gathered, new_items)
+
+  prove every new_item: Int {
+    count_listed_others(set.roster, new_items, new_item) == count_others(replies, new_item)
+  }
+
+  after = set.convert(item => look_up(new_items, item))
+  prove every new_item: Int { after.lists(new_item) == gathered.listed.has(new_item) }
+  proof needed_items_are_not_out(set, new_items)
+  spec are_all_forced = after.roster.sizes().at_most == after.told_limits().at_least
+  prove if are_all_forced {
+    gathered.maybe_count == 0 or gathered.forced_by(after.told_limits()) == :yes
+  }
+
+  prove every new_item: Int {
+    if gathered.listed.get(new_item) == :unknown { gathered.maybe_count > 0 }
   } by {
-    image_fits_replies(set.roster, result.roster, new_items, x, z)
-    size_is_bounded(result.roster, z)
-    seats_are_kept(set.roster, result.roster, new_items, x, z)
+    prove told(gathered, :unknown).has(new_item)
+  }
+
+  prove every new_item: Int {
+    after.reply(new_item)
+      == if is_needed(set, new_items, new_item) and not are_all_forced {
+        :yes
+      } else {
+        gathered.reply(new_item)
+      }
+  }
+
+  prove has_converted_replies(after, set, new_items)
+  prove every x: Set<Int>, z: Set<Int> {
+    if set.allows(x) and is_image(z, x, new_items) { after.allows(z) }
+  } by {
+    image_fits_replies(set.roster, gathered, new_items, x, z)
+    size_is_bounded(gathered, z)
+    seats_are_kept(set.roster, gathered, new_items, x, z)
+    needed_items_are_in_image(set, new_items, x, z)
     if set.is_told_open() {
       prove x.size == 0 or z.has(look_up(new_items, x.keys()[0]))
     } else {
       members_have_replies(set.roster, new_items, x, z)
+      prove can_come_from(z, replies, gathered, set.told_limits().at_least)
     }
 
-    prove result.told_limits().at_least <= z.size
-    prove result.told_limits().has(z.size)
+    prove after.told_limits().at_least <= z.size
+    prove after.told_limits().has(z.size)
+    prove after.roster.replies_allow(z)
   }
 
-  spec replies = set.roster.listed.map((item, reply) => (look_up(new_items, item), reply))
-  prove replies.count(((_, reply)) => reply != :no) == set.roster.in_count + set.roster.maybe_count
-  set.convert(item => look_up(new_items, item))
+  after
+}
+
+// What the items that are told in convert to.
+spec fn converted_ins(roster: Roster<Int>, new_items: Map<Int, Int>) -> SpecSet<Int> {
+  SpecSet.of(told(roster, :yes).map(item => look_up(new_items, item)))
+}
+
+proof fn ins_are_gathered(before: Roster<Int>, after: Roster<Int>, new_items: Map<Int, Int>) {
+  require has_shared_replies(after, before, new_items)
+  claim converted_ins(before, new_items).size() == after.in_count
+
+  size_is_count(converted_ins(before, new_items).keys(), told(after, :yes), _ => true)
+}
+
+// How many listed items aren't out, and convert to anything but this one.
+spec fn count_listed_others(roster: Roster<Int>, new_items: Map<Int, Int>, new_item: Int) -> Int {
+  replies = roster.listed.map((item, reply) => (look_up(new_items, item), reply))
+  count_others(replies, new_item)
+}
+
+// Whether those are too few for the lower limit, with no unlisted items to make up the number.
+spec fn is_needed(set: PartialSet<Int>, new_items: Map<Int, Int>, new_item: Int) -> Bool {
+  not set.is_told_open()
+    and count_listed_others(set.roster, new_items, new_item) < set.told_limits().at_least
+}
+
+proof fn needed_items_are_in_image(
+  set: PartialSet<Int>,
+  new_items: Map<Int, Int>,
+  x: Set<Int>,
+  z: Set<Int>,
+) {
+  require set.allows(x), is_image(z, x, new_items)
+  claim every new_item: Int { z.has(new_item) or not is_needed(set, new_items, new_item) }
+
+  if not set.is_told_open() { members_have_replies(set.roster, new_items, x, z) }
 }
 
 // A conversion leaves nothing in doubt that must be in: unless a new item is certain, some set does
@@ -357,7 +434,56 @@ pub fn converted_answer(set: PartialSet<Int>, new_items: Map<Int, Int>, new_item
   claim result == :yes
     or any x: SpecSet<Int> { fits(set, x) and does_without(x, set, new_items, new_item) }
 
-  converted(set, new_items).has(new_item)
+  answer = converted(set, new_items).has(new_item)
+  proof needed_items_are_not_out(set, new_items)
+  proof if answer != :yes { can_do_without(set, new_items, new_item) }
+  answer
+}
+
+// The lower limit is made up from strangers if the set is open, and otherwise from other maybes.
+proof fn can_do_without(set: PartialSet<Int>, new_items: Map<Int, Int>, new_item: Int) {
+  require shared_reply(set.roster, new_items, new_item) != :yes
+  require not is_needed(set, new_items, new_item)
+  claim any x: SpecSet<Int> { fits(set, x) and does_without(x, set, new_items, new_item) }
+
+  missing = max(set.told_limits().at_least - set.roster.in_count, 0)
+  pool = if set.is_told_open() {
+    strangers(set.roster.listed.keys(), missing)
+  } else {
+    other_maybes(set.roster, new_items, new_item)
+  }
+
+  picks = some_of(pool, missing)
+  if set.roster.forced == :yes {
+    pigeonhole(picks.keys(), item => item, told(set.roster, :unknown))
+  }
+
+  example = joined(SpecSet.of(told(set.roster, :yes)), picks)
+  prove fits(set, example) and does_without(example, set, new_items, new_item)
+}
+
+// The maybes that convert to anything but this item, which nothing that's told in converts to.
+spec fn other_maybes(roster: Roster<Int>, new_items: Map<Int, Int>, new_item: Int) -> SpecSet<Int> {
+  opaque
+
+  require shared_reply(roster, new_items, new_item) != :yes
+  claim roster.in_count + result.size() == count_listed_others(roster, new_items, new_item)
+  claim every item: Int {
+    result.has(item)
+      == (roster.listed.get(item) == :unknown and look_up(new_items, item) != new_item)
+  }
+
+  entries = roster.listed.entry_list()
+  others = entries
+    .filter(entry => entry.value == :unknown and look_up(new_items, entry.key) != new_item)
+    .map(entry => entry.key)
+  prove every entry in entries {
+    entry.value != :yes or look_up(new_items, entry.key) != new_item
+  }
+
+  prove roster.in_count + others.size == count_listed_others(roster, new_items, new_item)
+  prove others.all_distinct(item => item)
+  SpecSet.of(others)
 }
 
 // Whether no member of x is a listed item that converts to the new one.
@@ -379,22 +505,53 @@ spec fn is_image(z: Set<Int>, x: Set<Int>, new_items: Map<Int, Int>) -> Bool {
 }
 
 // A new item is in if any of its old ones is, and out only if all are and the set is told closed.
-spec fn has_converted_replies(
+spec fn shared_reply(before: Roster<Int>, new_items: Map<Int, Int>, new_item: Int) -> Answer {
+  is_in = any item: Int {
+    before.reply(item) == :yes and look_up(new_items, item) == new_item
+  }
+
+  may_be_in = any item: Int {
+    before.reply(item) != :no and look_up(new_items, item) == new_item
+  }
+
+  if is_in { :yes } else if may_be_in or before.is_told_open { :unknown } else { :no }
+}
+
+spec fn has_shared_replies(
   after: Roster<Int>,
   before: Roster<Int>,
   new_items: Map<Int, Int>,
 ) -> Bool {
   every new_item: Int {
-    is_in = any item: Int {
-      before.reply(item) == :yes and look_up(new_items, item) == new_item
-    }
+    after.reply(new_item) == shared_reply(before, new_items, new_item)
+  }
+}
 
-    may_be_in = any item: Int {
-      before.reply(item) != :no and look_up(new_items, item) == new_item
-    }
-
+// A needed item is told in, unless the new lower limit forces it in, along with every other maybe.
+spec fn has_converted_replies(
+  after: PartialSet<Int>,
+  before: PartialSet<Int>,
+  new_items: Map<Int, Int>,
+) -> Bool {
+  are_all_forced = after.roster.sizes().at_most == after.told_limits().at_least
+  every new_item: Int {
+    is_told_in = is_needed(before, new_items, new_item) and not are_all_forced
     after.reply(new_item)
-      == if is_in { :yes } else if may_be_in or before.is_told_open { :unknown } else { :no }
+      == if is_told_in { :yes } else { shared_reply(before.roster, new_items, new_item) }
+  }
+}
+
+proof fn needed_items_are_not_out(set: PartialSet<Int>, new_items: Map<Int, Int>) {
+  claim every new_item: Int {
+    if is_needed(set, new_items, new_item) { shared_reply(set.roster, new_items, new_item) != :no }
+  } by {
+    if shared_reply(set.roster, new_items, new_item) == :no {
+      pigeonhole(
+        told(set.roster, :unknown),
+        item => item,
+        other_maybes(set.roster, new_items, new_item).keys(),
+      )
+    }
   }
 }
 
@@ -405,7 +562,7 @@ proof fn image_fits_replies(
   x: Set<Int>,
   z: Set<Int>,
 ) {
-  require has_converted_replies(after, before, new_items)
+  require has_shared_replies(after, before, new_items)
   require before.replies_allow(x), is_image(z, x, new_items)
   claim after.replies_allow(z)
 }
@@ -418,7 +575,7 @@ proof fn seats_are_kept(
   x: Set<Int>,
   z: Set<Int>,
 ) {
-  require has_converted_replies(after, before, new_items)
+  require has_shared_replies(after, before, new_items)
   require before.replies_allow(x), is_image(z, x, new_items)
   claim z.size - after.in_count <= x.size - before.in_count
 
@@ -465,9 +622,54 @@ pub fn renamed(set: PartialSet<Int>, new_items: Map<Int, Int>) -> PartialSet<Int
   }
 
   after = converted(set, new_items)
+  proof needed_items_are_not_out(set, new_items)
+  proof candidates_are_kept(set.roster, after.roster, new_items)
+  proof one_is_needed_only_if_all_are(set, new_items)
+  prove has_shared_replies(after.roster, set.roster, new_items)
   proof count_is_kept(set.roster, after.roster, new_items, :yes)
   proof count_is_kept(set.roster, after.roster, new_items, :unknown)
   after
+}
+
+proof fn one_is_needed_only_if_all_are(set: PartialSet<Int>, new_items: Map<Int, Int>) {
+  require stay_apart(set.roster, new_items)
+  claim every item: Int {
+    if set.reply(item) == :unknown and is_needed(set, new_items, look_up(new_items, item)) {
+      set.roster.sizes().at_most == set.told_limits().at_least
+    }
+  } by {
+    others = other_maybes(set.roster, new_items, look_up(new_items, item))
+    pigeonhole(told(set.roster, :unknown), each => each, others.keys() + [item])
+  }
+}
+
+proof fn candidates_are_kept(before: Roster<Int>, after: Roster<Int>, new_items: Map<Int, Int>) {
+  require stay_apart(before, new_items), not before.is_told_open, not after.is_told_open
+  require every new_item: Int {
+    (after.reply(new_item) == :no) == (shared_reply(before, new_items, new_item) == :no)
+  }
+
+  claim after.sizes().at_most == before.sizes().at_most
+
+  pigeonhole(candidates_of(before), item => look_up(new_items, item), candidates_of(after))
+  pigeonhole(
+    candidates_of(after),
+    item => item,
+    candidates_of(before).map(item => look_up(new_items, item)),
+  )
+}
+
+// The listed items that aren't told out.
+spec fn candidates_of(roster: Roster<Int>) -> [Int] {
+  opaque
+
+  claim result.size == roster.in_count + roster.maybe_count and result.all_distinct(item => item)
+  claim every item in result { Int.min_value() <= item <= Int.max_value() }
+  claim every item: Int {
+    result.has(item) == (roster.listed.has(item) and roster.reply(item) != :no)
+  }
+
+  roster.listed.entry_list().filter(entry => entry.value != :no).map(entry => entry.key)
 }
 
 proof fn count_is_kept(
@@ -476,7 +678,7 @@ proof fn count_is_kept(
   new_items: Map<Int, Int>,
   reply: Answer,
 ) {
-  require has_converted_replies(after, before, new_items), stay_apart(before, new_items)
+  require has_shared_replies(after, before, new_items), stay_apart(before, new_items)
   require not before.is_told_open, not after.is_told_open, reply != :no
   claim told(after, reply).size == told(before, reply).size
 

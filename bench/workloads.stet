@@ -105,3 +105,10 @@ pub fn conversions(count: Size) -> Bool {
     and grouped.possible().size == count
     and grouped.sizes().at_least < count / 2
 }
+
+// Converts a set that can spare only one item, so that each pair's new item has to be told in.
+pub fn needed_pairs(count: Size) -> Bool {
+  set = PartialSet.new(possible: numbers(0, 2 * count + 1), at_least: 2 * count)
+  pairs = set.convert(item => item / 2)
+  pairs.certain() == numbers(0, count) and pairs.possible() == [count]
+}

@@ -24,10 +24,12 @@ proof fn certain_items_gather<T: Key + Copy + Owned>(replies: [(T, Answer)], ros
 }
 
 spec fn is_tally<T: Key + Copy + Owned>(counts: Map<T, Int>, items: [T]) -> Bool {
-  every item: T {
-    counts.has(item) == items.has(item)
-      and (counts.get(item) else 0) == items.count(each => each == item)
-  }
+  counts.values().sum() == items.size
+    and counts.values().all(count => count >= 1)
+    and every item: T {
+      counts.has(item) == items.has(item)
+        and (counts.get(item) else 0) == items.count(each => each == item)
+    }
 }
 
 // The items that aren't members can be counted group by group.
@@ -126,4 +128,25 @@ proof fn groups_left_are_members<T: Key + Copy + Owned>(
   prove every item in left { members.has(item) and not told(roster, :yes).has(item) }
   prove (told(roster, :yes) + left).all_distinct(item => item)
   pigeonhole(told(roster, :yes) + left, item => item, members.keys())
+}
+
+// Each group that's larger than `spare` still has a member after that many are left out.
+proof fn few_groups_exceed(sizes: [Int], spare: Int) {
+  require spare >= 0, every size in sizes { size >= 1 }
+  claim sizes.count(size => size > spare) <= max(sizes.sum() - spare, 0)
+
+  if sizes.size > 0 { few_groups_exceed(sizes[..sizes.size - 1], spare) }
+}
+
+// Each old item that isn't out is either in this maybe's group, or converts to another item.
+proof fn group_and_others_add_up<T: Key + Copy + Owned>(
+  replies: [(T, Answer)],
+  roster: Roster<T>,
+  maybe: T,
+) {
+  require roster.reply(maybe) == :unknown, not replies.has((maybe, :yes))
+  claim replies.count(((_, reply)) => reply != :no)
+    == count_others(replies, maybe) + replies.count(
+      ((item, reply)) => reply == :unknown and roster.reply(item) == :unknown and item == maybe
+    )
 }

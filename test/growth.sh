@@ -22,3 +22,4 @@ expect_linear 'second_thoughts(count)'
 expect_linear 'whole_sets(count)'
 expect_linear 'one_large_change(count)'
 expect_linear 'conversions(count)'
+expect_linear 'needed_pairs(count)'
