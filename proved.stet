@@ -1,5 +1,7 @@
 // Laws that relate several calls. This file is only here for its proofs, and users can't import it.
 
+part proofs/conversion
+
 import ./examples { doubtful_item, example_for_item, example_of_size, joined, some_of, strangers }
 import ./gather { can_come_from, count_others, gathered_roster, told }
 import ./overlap as overlaps
@@ -392,112 +394,6 @@ pub fn converted(set: PartialSet<Int>, new_items: Map<Int, Int>) -> PartialSet<I
   after
 }
 
-// What the items that are told in convert to.
-spec fn converted_ins(roster: Roster<Int>, new_items: Map<Int, Int>) -> SpecSet<Int> {
-  SpecSet.of(told(roster, :yes).map(item => look_up(new_items, item)))
-}
-
-proof fn ins_are_gathered(before: Roster<Int>, after: Roster<Int>, new_items: Map<Int, Int>) {
-  require has_shared_replies(after, before, new_items)
-  claim converted_ins(before, new_items).size() == after.in_count
-
-  size_is_count(converted_ins(before, new_items).keys(), told(after, :yes), _ => true)
-}
-
-// How many listed items aren't out, and convert to anything but this one.
-spec fn count_listed_others(roster: Roster<Int>, new_items: Map<Int, Int>, new_item: Int) -> Int {
-  replies = roster.listed.map((item, reply) => (look_up(new_items, item), reply))
-  count_others(replies, new_item)
-}
-
-// Whether those are too few for the lower limit, with no unlisted items to make up the number.
-spec fn is_needed(set: PartialSet<Int>, new_items: Map<Int, Int>, new_item: Int) -> Bool {
-  not set.is_told_open()
-    and count_listed_others(set.roster, new_items, new_item) < set.told_limits().at_least
-}
-
-proof fn needed_items_are_in_image(
-  set: PartialSet<Int>,
-  new_items: Map<Int, Int>,
-  x: Set<Int>,
-  z: Set<Int>,
-) {
-  require set.allows(x), is_image(z, x, new_items)
-  claim every new_item: Int { z.has(new_item) or not is_needed(set, new_items, new_item) }
-
-  if not set.is_told_open() { members_have_replies(set.roster, new_items, x, z) }
-}
-
-// A conversion leaves nothing in doubt that must be in: unless a new item is certain, some set does
-// without it. Nothing is known of what an open set's unlisted items convert to.
-pub fn converted_answer(set: PartialSet<Int>, new_items: Map<Int, Int>, new_item: Int) -> Answer {
-  claim result == :yes
-    or any x: SpecSet<Int> { fits(set, x) and does_without(x, set, new_items, new_item) }
-
-  answer = converted(set, new_items).has(new_item)
-  proof needed_items_are_not_out(set, new_items)
-  proof if answer != :yes { can_do_without(set, new_items, new_item) }
-  answer
-}
-
-// The lower limit is made up from strangers if the set is open, and otherwise from other maybes.
-proof fn can_do_without(set: PartialSet<Int>, new_items: Map<Int, Int>, new_item: Int) {
-  require shared_reply(set.roster, new_items, new_item) != :yes
-  require not is_needed(set, new_items, new_item)
-  claim any x: SpecSet<Int> { fits(set, x) and does_without(x, set, new_items, new_item) }
-
-  missing = max(set.told_limits().at_least - set.roster.in_count, 0)
-  pool = if set.is_told_open() {
-    strangers(set.roster.listed.keys(), missing)
-  } else {
-    other_maybes(set.roster, new_items, new_item)
-  }
-
-  picks = some_of(pool, missing)
-  if set.roster.forced == :yes {
-    pigeonhole(picks.keys(), item => item, told(set.roster, :unknown))
-  }
-
-  example = joined(SpecSet.of(told(set.roster, :yes)), picks)
-  prove fits(set, example) and does_without(example, set, new_items, new_item)
-}
-
-// The maybes that convert to anything but this item, which nothing that's told in converts to.
-spec fn other_maybes(roster: Roster<Int>, new_items: Map<Int, Int>, new_item: Int) -> SpecSet<Int> {
-  opaque
-
-  require shared_reply(roster, new_items, new_item) != :yes
-  claim roster.in_count + result.size() == count_listed_others(roster, new_items, new_item)
-  claim every item: Int {
-    result.has(item)
-      == (roster.listed.get(item) == :unknown and look_up(new_items, item) != new_item)
-  }
-
-  entries = roster.listed.entry_list()
-  others = entries
-    .filter(entry => entry.value == :unknown and look_up(new_items, entry.key) != new_item)
-    .map(entry => entry.key)
-  prove every entry in entries {
-    entry.value != :yes or look_up(new_items, entry.key) != new_item
-  }
-
-  prove roster.in_count + others.size == count_listed_others(roster, new_items, new_item)
-  prove others.all_distinct(item => item)
-  SpecSet.of(others)
-}
-
-// Whether no member of x is a listed item that converts to the new one.
-spec fn does_without(
-  x: SpecSet<Int>,
-  set: PartialSet<Int>,
-  new_items: Map<Int, Int>,
-  new_item: Int,
-) -> Bool {
-  every item: Int {
-    not (x.has(item) and set.lists(item) and look_up(new_items, item) == new_item)
-  }
-}
-
 // Whether converting each member of x makes z.
 spec fn is_image(z: Set<Int>, x: Set<Int>, new_items: Map<Int, Int>) -> Bool {
   x.all(item => z.has(look_up(new_items, item)))
@@ -517,16 +413,6 @@ spec fn shared_reply(before: Roster<Int>, new_items: Map<Int, Int>, new_item: In
   if is_in { :yes } else if may_be_in or before.is_told_open { :unknown } else { :no }
 }
 
-spec fn has_shared_replies(
-  after: Roster<Int>,
-  before: Roster<Int>,
-  new_items: Map<Int, Int>,
-) -> Bool {
-  every new_item: Int {
-    after.reply(new_item) == shared_reply(before, new_items, new_item)
-  }
-}
-
 // A needed item is told in, unless the new lower limit forces it in, along with every other maybe.
 spec fn has_converted_replies(
   after: PartialSet<Int>,
@@ -541,65 +427,45 @@ spec fn has_converted_replies(
   }
 }
 
-proof fn needed_items_are_not_out(set: PartialSet<Int>, new_items: Map<Int, Int>) {
-  claim every new_item: Int {
-    if is_needed(set, new_items, new_item) { shared_reply(set.roster, new_items, new_item) != :no }
-  } by {
-    if shared_reply(set.roster, new_items, new_item) == :no {
-      pigeonhole(
-        told(set.roster, :unknown),
-        item => item,
-        other_maybes(set.roster, new_items, new_item).keys(),
-      )
-    }
+// How many listed items aren't out, and convert to anything but this one.
+spec fn count_listed_others(roster: Roster<Int>, new_items: Map<Int, Int>, new_item: Int) -> Int {
+  replies = roster.listed.map((item, reply) => (look_up(new_items, item), reply))
+  count_others(replies, new_item)
+}
+
+// Whether those are too few for the lower limit, with no unlisted items to make up the number.
+spec fn is_needed(set: PartialSet<Int>, new_items: Map<Int, Int>, new_item: Int) -> Bool {
+  not set.is_told_open()
+    and count_listed_others(set.roster, new_items, new_item) < set.told_limits().at_least
+}
+
+// What the items that are told in convert to.
+spec fn converted_ins(roster: Roster<Int>, new_items: Map<Int, Int>) -> SpecSet<Int> {
+  SpecSet.of(told(roster, :yes).map(item => look_up(new_items, item)))
+}
+
+// A conversion leaves nothing in doubt that must be in: unless a new item is certain, some set does
+// without it. Nothing is known of what an open set's unlisted items convert to.
+pub fn converted_answer(set: PartialSet<Int>, new_items: Map<Int, Int>, new_item: Int) -> Answer {
+  claim result == :yes
+    or any x: SpecSet<Int> { fits(set, x) and does_without(x, set, new_items, new_item) }
+
+  answer = converted(set, new_items).has(new_item)
+  proof needed_items_are_not_out(set, new_items)
+  proof if answer != :yes { can_do_without(set, new_items, new_item) }
+  answer
+}
+
+// Whether no member of x is a listed item that converts to the new one.
+spec fn does_without(
+  x: SpecSet<Int>,
+  set: PartialSet<Int>,
+  new_items: Map<Int, Int>,
+  new_item: Int,
+) -> Bool {
+  every item: Int {
+    not (x.has(item) and set.lists(item) and look_up(new_items, item) == new_item)
   }
-}
-
-proof fn image_fits_replies(
-  before: Roster<Int>,
-  after: Roster<Int>,
-  new_items: Map<Int, Int>,
-  x: Set<Int>,
-  z: Set<Int>,
-) {
-  require has_shared_replies(after, before, new_items)
-  require before.replies_allow(x), is_image(z, x, new_items)
-  claim after.replies_allow(z)
-}
-
-// Each member that isn't told in adds at most one new member that isn't.
-proof fn seats_are_kept(
-  before: Roster<Int>,
-  after: Roster<Int>,
-  new_items: Map<Int, Int>,
-  x: Set<Int>,
-  z: Set<Int>,
-) {
-  require has_shared_replies(after, before, new_items)
-  require before.replies_allow(x), is_image(z, x, new_items)
-  claim z.size - after.in_count <= x.size - before.in_count
-
-  size_is_count(told(before, :yes), x.keys(), item => before.reply(item) == :yes)
-  others = x.keys().filter(item => before.reply(item) != :yes).map(item => look_up(new_items, item))
-  pigeonhole(z.keys(), item => item, told(after, :yes) + others)
-}
-
-// Each member of a closed set has a reply that isn't out.
-proof fn members_have_replies(
-  roster: Roster<Int>,
-  new_items: Map<Int, Int>,
-  x: Set<Int>,
-  z: Set<Int>,
-) {
-  require roster.replies_allow(x), not roster.is_told_open, is_image(z, x, new_items)
-
-  spec replies = roster.listed.map((item, reply) => (look_up(new_items, item), reply))
-  claim x.size <= replies.count(((item, reply)) => reply != :no and z.has(item))
-
-  sources = roster.listed.entry_list()
-    .filter(entry => entry.value != :no and z.has(look_up(new_items, entry.key)))
-    .map(entry => entry.key)
-  pigeonhole(x.keys(), item => item, sources)
 }
 
 spec fn stay_apart(roster: Roster<Int>, new_items: Map<Int, Int>) -> Bool {
@@ -629,63 +495,4 @@ pub fn renamed(set: PartialSet<Int>, new_items: Map<Int, Int>) -> PartialSet<Int
   proof count_is_kept(set.roster, after.roster, new_items, :yes)
   proof count_is_kept(set.roster, after.roster, new_items, :unknown)
   after
-}
-
-proof fn one_is_needed_only_if_all_are(set: PartialSet<Int>, new_items: Map<Int, Int>) {
-  require stay_apart(set.roster, new_items)
-  claim every item: Int {
-    if set.reply(item) == :unknown and is_needed(set, new_items, look_up(new_items, item)) {
-      set.roster.sizes().at_most == set.told_limits().at_least
-    }
-  } by {
-    others = other_maybes(set.roster, new_items, look_up(new_items, item))
-    pigeonhole(told(set.roster, :unknown), each => each, others.keys() + [item])
-  }
-}
-
-proof fn candidates_are_kept(before: Roster<Int>, after: Roster<Int>, new_items: Map<Int, Int>) {
-  require stay_apart(before, new_items), not before.is_told_open, not after.is_told_open
-  require every new_item: Int {
-    (after.reply(new_item) == :no) == (shared_reply(before, new_items, new_item) == :no)
-  }
-
-  claim after.sizes().at_most == before.sizes().at_most
-
-  pigeonhole(candidates_of(before), item => look_up(new_items, item), candidates_of(after))
-  pigeonhole(
-    candidates_of(after),
-    item => item,
-    candidates_of(before).map(item => look_up(new_items, item)),
-  )
-}
-
-// The listed items that aren't told out.
-spec fn candidates_of(roster: Roster<Int>) -> [Int] {
-  opaque
-
-  claim result.size == roster.in_count + roster.maybe_count and result.all_distinct(item => item)
-  claim every item in result { Int.min_value() <= item <= Int.max_value() }
-  claim every item: Int {
-    result.has(item) == (roster.listed.has(item) and roster.reply(item) != :no)
-  }
-
-  roster.listed.entry_list().filter(entry => entry.value != :no).map(entry => entry.key)
-}
-
-proof fn count_is_kept(
-  before: Roster<Int>,
-  after: Roster<Int>,
-  new_items: Map<Int, Int>,
-  reply: Answer,
-) {
-  require has_shared_replies(after, before, new_items), stay_apart(before, new_items)
-  require not before.is_told_open, not after.is_told_open, reply != :no
-  claim told(after, reply).size == told(before, reply).size
-
-  pigeonhole(told(before, reply), item => look_up(new_items, item), told(after, reply))
-  pigeonhole(
-    told(after, reply),
-    item => item,
-    told(before, reply).map(item => look_up(new_items, item)),
-  )
 }
