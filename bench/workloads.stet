@@ -112,3 +112,13 @@ pub fn needed_pairs(count: Size) -> Bool {
   pairs = set.convert(item => item / 2)
   pairs.certain() == numbers(0, count) and pairs.possible() == [count]
 }
+
+// Unites one large set and many small ones. Each open one lets in what the others exclude.
+pub fn many_sets(count: Size, are_open: Bool) -> Bool {
+  large = PartialSet.new(excluded: numbers(-count, count))
+  small = numbers(0, count)
+    .map(n => PartialSet.new(possible: numbers(2 * n, 2), at_most: 1, is_open: are_open))
+  all = PartialSet.union_of([large] + small)
+  all.sizes().at_most == count
+    and all.possible().size == if are_open { 3 * count } else { 2 * count }
+}

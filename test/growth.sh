@@ -1,16 +1,17 @@
 #!/bin/sh
 # Checks README.md's promises about time: with eight times the items, each workload may do at most
 # ten times the work. stet counts the work, so the machine's speed plays no part.
+# A second argument takes the place of ten.
 set -eu
 
 expect_linear() {
   report=$(stet eval bench/workloads.stet --cost "count = each(500, 4000); $1")
   echo "$report"
-  echo "$report" | awk '
+  echo "$report" | awk -v most="${2:-10}" '
     /=> true \(all 2 cases\)$/ { is_right = 1 }
     /cost for 500:/ { small = $4 }
     /cost for 4000:/ { large = $4 }
-    END { exit !(is_right && small > 0 && large > small && large <= 10 * small) }
+    END { exit !(is_right && small > 0 && large > small && large <= most * small) }
   ' || { echo "FAILED: $1 gave a wrong answer, or isn't linear"; exit 1; }
 }
 
@@ -23,3 +24,7 @@ expect_linear 'whole_sets(count)'
 expect_linear 'one_large_change(count)'
 expect_linear 'conversions(count)'
 expect_linear 'needed_pairs(count)'
+
+# Uniting by halves takes 12 rounds where it took 9, so 8 times the work becomes nearly 11.
+expect_linear 'many_sets(count, are_open: false)' 11
+expect_linear 'many_sets(count, are_open: true)' 11
