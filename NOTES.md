@@ -4,7 +4,7 @@
 None.
 
 ## Rules that must always hold
-1. Every set that the operands could really produce is allowed by their union, intersection or difference. Likewise, a converted description allows every set that converting the members could make.
+1. Every set that the operands could really produce is allowed by their union, intersection or difference, and by the union of a list. Likewise, a converted description allows every set that converting the members could make.
 2. A doubtful member becomes certain or excluded as soon as the size limits force it, and never before. It's in doubt again as soon as they don't.
 3. Merging neither loses knowledge nor invents it: the result allows just the sets that both descriptions allow.
 4. A contradiction is reported exactly when no set fits, and a fact that's refused changes nothing.
@@ -30,6 +30,7 @@ They hold within three limits, which the owner has accepted:
 - An accepted fact is told, even if it was already forced. A fact that goes against what's forced is refused.
 - A merge is told each item's more definite reply and the tighter limits, and is told open only if both sides were.
 - A union, intersection or difference is told its own items, whether it's open, and each size limit that's tighter than those imply. It doesn't follow later changes to its operands.
+- The union of a list is the union of its first half with its second, which gets any odd set. No sets give the empty set, and one gives its union with the empty set.
 - A conversion may give several old items the same new one. That's listed in the first one's place, and is told in if any of them was, out if all were, and otherwise maybe.
 - Such a maybe is told in if every set that converting could make has it, unless the result's limits force it in. The limits are worked out first, and this doesn't alter them.
 - A converted description is told open if the original was. Then no new item is told out, even if the set is full, since an unlisted item might convert to it. Nor is any maybe told in, since unlisted items might convert to others. A caller can't promise that a conversion keeps items apart.
@@ -43,4 +44,4 @@ They hold within three limits, which the owner has accepted:
 - `:no_size_fits` gives the highest lower limit and the lowest upper one, counting those that the members imply. If an item is disputed too, `:in_and_out` is reported instead.
 - If an operation's upper limit would pass 2^56, the result has none, and a lower limit stops at 2^56.
 - `==` compares which items two descriptions list and which sets they allow, and not what they were told. `is_same_as` asks about the sets themselves.
-- Changing one reply, replacing the limits, reopening, adding a fact and asking about one set take constant time, amortized. Converting takes about linear time.
+- Changing one reply, replacing the limits, reopening, adding a fact and asking about one set take constant time, amortized. Converting and uniting a list take about linear time.

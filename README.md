@@ -41,6 +41,7 @@ An item can be of any type that can be copied and kept as a Map's key. A descrip
 |-|-|
 | Describe a set | `new(certain, possible, excluded, at_least, at_most, is_open)`, leaving out any that you like, or `exactly(items)` or `unknown()` |
 | Combine two sets | `union(other)`, `intersection(other)`, `difference(other)` |
+| Unite a list of sets | `PartialSet.union_of(sets)` |
 | Pool two descriptions of one set | `merge(other)` |
 | Convert the items, to any type | `convert(conversion)` |
 | Add a fact in place | `include(item)`, `exclude(item)`, `limit_size(at_least, at_most)`, and `close()`, which rules out unlisted items |
@@ -55,7 +56,12 @@ An item can be of any type that can be copied and kept as a Map's key. A descrip
 
 A size limit is a `Size`, so one that's negative or over 2^56 is a caller's mistake, which is checked on each call. Convert a number from outside first, as in `most = Size.of(seats) else fail …`. Don't write `at_most: Size.of(seats)`: a negative number gives none, which means no limit.
 
-Adding a fact, changing one reply, replacing the limits, reopening and asking about one set take constant time, amortized. `change_replies` is linear in the number of pairs, however large the set is. The calls that take two sets, or take or give a list, are linear, and `convert` is about linear. bench/main.stet times them: a union of two sets of a million items takes about half a second. So add replies one at a time with `include` and `exclude`, since merging each one in takes quadratic time.
+Adding a fact, changing one reply, replacing the limits, reopening and asking about one set take constant time, amortized. `change_replies` is linear in the number of pairs, however large the set is. The calls that take two sets, or take or give a list of items, are linear, and `convert` and `union_of` are about linear. bench/main.stet times them: a union of two sets of a million items takes about half a second. So add replies one at a time with `include` and `exclude`, since merging each one in takes quadratic time.
+
+## Combining many sets
+**A running union, intersection or difference takes quadratic time,** since each step lists all the items so far. To unite many sets, open or closed, call `PartialSet.union_of(sets)`. It unites the two halves of the list, in order, so it handles each listed item once for each halving: about 15 times for 20,000 sets. An empty list gives the empty set, and a list of one gives its union with the empty set.
+
+**Grouping can change how narrow the sizes are.** Let `a` be just one of 1 and 2, `b` just one of 3 and 4, and `c` exactly 3 and 4. Then `a.union(b.union(c))` has exactly 3 members, but `a.union(b).union(c)` has 2 to 4. Neither is wrong, and `union_of` doesn't look for the narrowest.
 
 ## Told and forced
 A description keeps what it was *told* apart from what its limits *force*. It's told a reply for each listed item, two size limits, and whether it's open. A reply is an `Answer`: `:yes` for in, `:no` for out and `:unknown` for maybe. An unlisted item's reply is maybe if the set was told open, and otherwise out. So at a full table, `has("Hal")` is `:no` while `reply("Hal")` is still `:unknown`.
@@ -68,7 +74,7 @@ A fact only narrows, and is refused if it goes against what's told or forced. A 
 | `exactly` | Its items, and that it's closed, with no limits |
 | A fact | That fact, even if it was already forced. `limit_size` keeps the tighter limit at each end |
 | `merge` | Each item's more definite reply, and the tighter limits. It's told open only if both sides were |
-| `union`, `intersection`, `difference` | Its own certain, possible and excluded items, whether it's open, and each size limit that's tighter than those imply |
+| `union`, `union_of`, `intersection`, `difference` | Its own certain, possible and excluded items, whether it's open, and each size limit that's tighter than those imply |
 
 **When an operand changes, change the operand and combine again.** A union, intersection or difference doesn't follow later changes to its operands, and its limits stay when its own replies change.
 
@@ -106,6 +112,7 @@ If the set is told closed and no two listed items convert to the same one, its r
 ## What's proved
 - A union, intersection or difference allows every set that its operands could produce.
 - That result is as narrow as a description can be. The operands can reach each of its size limits, and each item that it leaves in doubt could go either way. The one exception is a limit past 2^56, which is loosened.
+- The union of a list allows every set that its descriptions could produce together. An item is certain just if one of them is certain of it, and a no just if it's a no in all.
 - A converted description allows every set that converting the members could make, even if items share a new one. It lists just what the listed items convert to.
 - It's certain of every item that all of those sets have, supposing that an open set's unlisted items could convert to anything.
 - Its replies, openness and limits follow the rules under "Converting items", and its lower limit never rises. One part is only tested: that a closed set's lower limit drops no further than it must when items share a new one.
@@ -121,7 +128,7 @@ If the set is told closed and no two listed items convert to the same one, its r
 - No description leaves an item in doubt that its size limits force in or out.
 - A yes or a no is true of every set that the description allows, and an unknown could go either way among those sets.
 - `certain()`, `possible()`, `excluded()` and `is_open()` agree with `has`, and list no item twice.
-- A description lists just the items that it was given, by `new`, by a fact, by a change, by either operand or by a conversion. Those are the ones that `close()` keeps.
+- A description lists just the items that it was given, by `new`, by a fact, by a change, by any operand or by a conversion. Those are the ones that `close()` keeps.
 - No arithmetic overflows, and no index is out of range.
 
 Where the proofs stop:
@@ -134,6 +141,7 @@ Where the proofs stop:
 ## What's only tested
 - The numbers in a `:no_size_fits` from `new`, `merge` or a change of replies, and what `==` compares. These are checked against a model that tries every possible set, with four listed items. So are the rules above about operations, merges, facts, changes and questions.
 - That a conversion is as narrow as a description can be. In particular, that a closed set's lower limit drops no further than it must when items share a new one. This is checked against the same model.
+- That the union of a list is what some grouping of its sets gives, on generated lists.
 - That changes don't pass between a conversion and its original, by example.
 - That a description equals a new one made from what it's now told, after generated runs of facts and changes.
 - That limits too large for a real `Set` act as smaller ones do, on generated descriptions.

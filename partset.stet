@@ -10,7 +10,9 @@ import ./gather { gathered_groups, gathered_limits, gathered_roster, tell_needed
 import ./limits as size_limits
 import ./overlap as overlaps { Overlap }
 import ./roster { Roster, size_after_is_bounded, size_is_bounded, sizes_only_narrow }
-import ./set_algebra { is_difference, is_intersection, is_union, size_of_result }
+import ./set_algebra {
+  is_difference, is_intersection, is_union, is_union_of, members_in, size_of_result,
+}
 
 pub type Answer = answers.Answer
 pub type Limits = size_limits.Limits
@@ -268,6 +270,51 @@ pub fn PartialSet.difference(self, other: PartialSet<T>) -> PartialSet<T> {
   overlap = @overlap(other)
   proof overlaps.difference_is_settled(overlap, @roster, other.roster, roster)
   result_of(roster, overlap.difference_sizes())
+}
+
+// Unites a whole list, in about linear time. It goes by halves, since a running union would copy
+// all the items so far for each set.
+pub fn PartialSet.union_of(sets: [PartialSet<T>]) -> PartialSet<T> {
+  claim every item: T {
+    (result.has(item) == :yes) == sets.any(set => set.has(item) == :yes)
+      and (result.has(item) == :no) == sets.all(set => set.has(item) == :no)
+      and result.lists(item) == sets.any(set => set.lists(item))
+  }
+
+  claim result.is_told_what_it_knows()
+  claim terminates
+  claim every xs: [Set<T>], z: Set<T> {
+    if each_allows(sets, xs) and is_union_of(z, xs) { result.allows(z) }
+  } by {
+    union_splits(sets, xs, z)
+  }
+
+  if sets.is_empty() { return PartialSet<T>.exactly([]) }
+  if sets is [only] { return only.union(PartialSet<T>.exactly([])) }
+  half = sets.size / 2
+
+  // allow(deep-input): each call has half as many sets, so there are fewer than 60 levels.
+  PartialSet.union_of(sets[..half]).union(PartialSet.union_of(sets[half..]))
+}
+
+// Whether each description allows the set in the same place.
+spec fn each_allows<T: Key + Copy + Owned>(sets: [PartialSet<T>], xs: [Set<T>]) -> Bool {
+  xs.size == sets.size and every at, set in sets { set.allows(xs[at]) }
+}
+
+// Cutting the lists in two gives two smaller cases. For a lone set, the first is the empty set.
+proof fn union_splits<T: Key + Copy + Owned>(sets: [PartialSet<T>], xs: [Set<T>], z: Set<T>) {
+  require each_allows(sets, xs), is_union_of(z, xs)
+
+  spec half = sets.size / 2
+  spec x = members_in(z, xs[..half])
+  spec y = members_in(z, xs[half..])
+  claim each_allows(sets[..half], xs[..half]) and is_union_of(x, xs[..half])
+  claim each_allows(sets[half..], xs[half..]) and is_union_of(y, xs[half..])
+  claim is_union(z, x, y)
+  claim if sets.size == 1 {
+    x.size == 0 and sets[0].allows(xs[0]) and is_union(z, xs[0], x)
+  }
 }
 
 // Whether nothing is only forced, and the set was told just the limits that its items don't imply.

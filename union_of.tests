@@ -80,3 +80,10 @@ test "the largest limits don't overflow, however many sets have them" {
   huge = Numbers.new(at_least: Size.largest(), at_most: Size.largest(), is_open: true)
   expect Numbers.union_of(List.filled(1000, huge)).sizes() == sizes(Size.largest(), none)
 }
+
+test "grouping can change how narrow the sizes are" {
+  a = Numbers.new(possible: [1, 2], at_least: 1, at_most: 1)
+  b = Numbers.new(possible: [3, 4], at_least: 1, at_most: 1)
+  c = Numbers.exactly([3, 4])
+  expect a.union(b.union(c)).sizes() == sizes(3, 3) and a.union(b).union(c).sizes() == sizes(2, 4)
+}

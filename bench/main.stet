@@ -15,11 +15,18 @@ fn sample(first: Int) -> PartialSet<Int> {
   PartialSet.new(items[..count / 10], items, at_most: count / 2)
 }
 
+// At most two of ten items of its own.
+fn club(number: Int) -> PartialSet<Int> {
+  PartialSet.new(possible: List.filled_by(10, n => 10 * number + n), at_most: 2)
+}
+
 fn main() {
   var left = sample(0)
   right = sample(count / 2)
+  clubs = List.filled_by(count / 10, club)
   timed("new", () => "{sample(0).sizes()}")
   timed("union", () => "{left.union(right).sizes()}")
+  timed("union of many clubs", () => "{PartialSet.union_of(clubs).sizes()}")
   timed("intersection", () => "{left.intersection(right).sizes()}")
   timed("difference", () => "{left.difference(right).sizes()}")
   timed("merge", () => "{left.merge(left).sizes()}")

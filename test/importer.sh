@@ -72,7 +72,7 @@ fn make_every_call<T: Key + Copy + Owned>(first: T, second: T) {
   facts = [set.is_open(), set.is_fully_known(), set.allows(Set.of([first])), set == other]
   alone = [set.has(first), set.is_empty(), set.has_size(1), swapped.has(second)]
   compared = [set.is_subset_of(other), set.overlaps(other), set.is_same_as(set)]
-  sizes = set.difference(other).sizes()
+  sizes = PartialSet.union_of([set, other, set]).difference(other).sizes()
   Console.print("{lists.map(list => list.size)} {facts} {alone} {compared} {sizes} {told}")
 }
 
