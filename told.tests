@@ -137,6 +137,21 @@ test "a repeated item gets its last reply and its first place" {
   expect car == Names.new(["Ann"], ["Cy", "Bo"], at_most: 2)
 }
 
+fn one_seat_dinner() -> Names { Names.new(["Ann"], ["Bo"], at_most: 1) }
+
+test "a caller can tell a misspelled name from a guest's" {
+  var dinner = one_seat_dinner()
+  expect dinner.lists("Ann") and dinner.lists("Bo") and not dinner.lists("ann")
+
+  dinner.change_reply("ann", :no)
+  expect dinner.lists("ann")
+  expect dinner.change_reply("Cy", :yes) fails :no_size_fits(2, 1)
+  expect not dinner.lists("Cy")
+
+  dinner.reopen()
+  expect not dinner.lists("Cy")
+}
+
 test "changes cope with no replies at all, crossed limits and the largest ones" {
   largest = Size.largest()
   var crowd = Names.unknown()
