@@ -157,6 +157,7 @@ pub fn Description.reply(self, item: Int) -> Answer {
 // Expects the set to have been told just this, and to answer as a new one made from it would.
 pub fn expect_told(set: PartialSet<Int>, told: Description) {
   for item in 0..item_count { expect set.reply(item) == told.reply(item) }
+  for item in 0..item_count { expect set.lists(item) == is_in(item, told.listed()) }
   expect set.told_limits().at_least == told.at_least
   expect set.told_limits().at_most == told.at_most.map(most => Size(most))
   expect set.is_told_open() == told.is_open

@@ -68,6 +68,8 @@ pub fn second_thoughts(count: Size) -> Bool {
 
 fn is_consistent(set: PartialSet<Int>, decided: Int) -> Bool {
   set.has(decided) != :unknown
+    and set.lists(decided)
+    and not set.lists(Int.min_value())
     and set.is_empty() == :no
     and set.has_size(set.sizes().at_least) == :yes
     and not (set.is_open() and set.is_fully_known())

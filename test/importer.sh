@@ -72,8 +72,9 @@ fn make_every_call<T: Key + Copy + Owned>(first: T, second: T) {
   facts = [set.is_open(), set.is_fully_known(), set.allows(Set.of([first])), set == other]
   alone = [set.has(first), set.is_empty(), set.has_size(1), swapped.has(second)]
   compared = [set.is_subset_of(other), set.overlaps(other), set.is_same_as(set)]
+  listed = [other.lists(first), set.lists(second)]
   sizes = PartialSet.union_of([set, other, set]).difference(other).sizes()
-  Console.print("{lists.map(list => list.size)} {facts} {alone} {compared} {sizes} {told}")
+  Console.print("{lists.map(list => list.size)} {facts} {alone} {compared} {sizes} {told} {listed}")
 }
 
 fn main() {
@@ -90,4 +91,4 @@ fn main() {
 END
 
 answers='[1, 0, 1, 2] [false, true, true, false] [yes, no, yes, yes] [no, no, yes] exactly 1'
-expect_release "$answers unknown 0 to 1 true [0, 1]"
+expect_release "$answers unknown 0 to 1 true [0, 1] [false, true]"
