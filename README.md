@@ -48,6 +48,7 @@ An item can be of any type that can be copied and kept as a Map's key. A descrip
 | Change what was told, in place | `change_reply(item, reply)`, `change_replies(pairs)`, `replace_limits(at_least, at_most)`, `reopen()` |
 | Get an `Answer` | `has(item)`, `is_empty()`, `has_size(at_least, at_most)`, `is_subset_of(other)`, `overlaps(other)`, `is_same_as(other)` |
 | Read what's known | `certain()`, `possible()`, `excluded()`, `sizes()`, `is_open()`, `is_fully_known()`, `allows(members)` |
+| Ask whether an item is among the certain, possible or excluded ones | `lists(item)` |
 | Read what was told | `reply(item)`, `told_limits()`, `is_told_open()` |
 | List the maybes that the limits have decided | `forced_in()`, `forced_out()` |
 | Combine Answers | `both(other)`, `either(other)`, `but_not(other)`, `opposite()` |
@@ -66,7 +67,7 @@ Adding a fact, changing one reply, replacing the limits, reopening and asking ab
 ## Told and forced
 A description keeps what it was *told* apart from what its limits *force*. It's told a reply for each listed item, two size limits, and whether it's open. A reply is an `Answer`: `:yes` for in, `:no` for out and `:unknown` for maybe. An unlisted item's reply is maybe if the set was told open, and otherwise out. So at a full table, `has("Hal")` is `:no` while `reply("Hal")` is still `:unknown`.
 
-A fact only narrows, and is refused if it goes against what's told or forced. A change can undo what was told, and then whatever is no longer forced is in doubt again. It's refused only if no set would fit, with the `:no_size_fits` that `new` would give. To swap two guests at a full table in one step, write `change_replies([("Hal", :yes), ("Ann", :no)])`. A change lists an unlisted item last, even in a closed set.
+A fact only narrows, and is refused if it goes against what's told or forced. A change can undo what was told, and then whatever is no longer forced is in doubt again. It's refused only if no set would fit, with the `:no_size_fits` that `new` would give. To swap two guests at a full table in one step, write `change_replies([("Hal", :yes), ("Ann", :no)])`. A change lists an unlisted item last, even in a closed set, since that's how a late guest is added. So canceling a misspelled name succeeds, and frees no seat. Check the name first with `lists`, which takes constant time.
 
 | The call | Tells the set |
 |-|-|
@@ -127,7 +128,7 @@ If the set is told closed and no two listed items convert to the same one, its r
 - Each call reports the right kind of contradiction. A `:no_size_fits` from `limit_size`, `replace_limits` or `close` has the right numbers.
 - No description leaves an item in doubt that its size limits force in or out.
 - A yes or a no is true of every set that the description allows, and an unknown could go either way among those sets.
-- `certain()`, `possible()`, `excluded()` and `is_open()` agree with `has`, and list no item twice.
+- `certain()`, `possible()`, `excluded()` and `is_open()` agree with `has`, and list no item twice. `lists` is true of just the items in those three lists.
 - A description lists just the items that it was given, by `new`, by a fact, by a change, by any operand or by a conversion. Those are the ones that `close()` keeps.
 - No arithmetic overflows, and no index is out of range.
 

@@ -129,9 +129,9 @@ pub fn PartialSet.certain(self) -> List<T> { @roster.items_with(:yes) }
 pub fn PartialSet.possible(self) -> List<T> { @roster.items_with(:unknown) }
 pub fn PartialSet.excluded(self) -> List<T> { @roster.items_with(:no) }
 
-// Whether the item is in one of those three lists. An open set allows the same sets whether or not
-// it lists a possible item, but `close` keeps the item only if it does.
-internal spec fn PartialSet.lists(self, item: T) -> Bool { @roster.listed.has(item) }
+// Whether the item is in one of those three lists, in constant time. An open set allows the same
+// sets whether or not it lists a possible item, but `close` keeps the item only if it does.
+pub fn PartialSet.lists(self, item: T) -> Bool { @roster.listed.has(item) }
 
 spec fn PartialSet.lists_items_of(self, a: PartialSet<T>, b: PartialSet<T>) -> Bool {
   every item: T { @lists(item) == (a.lists(item) or b.lists(item)) }
