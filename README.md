@@ -79,6 +79,10 @@ A fact only narrows, and is refused if it goes against what's told or forced. A 
 
 **When an operand changes, change the operand and combine again.** A union, intersection or difference doesn't follow later changes to its operands, and its limits stay when its own replies change.
 
+**Merging with an older copy silently undoes a change that loosened the set,** since a merge loses no knowledge. Say that Ann is in and there's one seat. If you keep a copy, change Ann to maybe and allow two seats, then merging with the copy puts Ann in again, with one seat. Make such a change in every copy, or after merging.
+
+**Merging with a closed set tells out every maybe that it doesn't list, and `reopen()` doesn't undo that.** Merge a closed set where Ann and Bo are possible with one where only Ann is, and reopen the result. Cy, whom nobody listed, is unknown, but Bo is a no, though he never declined. Changing his reply brings him back: `change_reply("Bo", :unknown)`.
+
 `==` compares which items are listed and which sets are allowed, and not what was told. So two equal descriptions may differ after the same change, and `==` can't tell you that nothing was told since you saved a copy.
 
 ## Converting items

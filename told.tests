@@ -118,6 +118,27 @@ test "a merge isn't told what was only forced" {
   expect closed.possible() == ["Bo"]
 }
 
+test "merging with an older copy undoes a change that loosened the set" {
+  var dinner = one_seat_dinner()
+  older = copy dinner
+  dinner.change_reply("Ann", :unknown)
+  dinner.replace_limits(at_most: 2)
+  merged = dinner.merge(older)
+  expect merged.reply("Ann") == :yes and merged.told_limits() == sizes(0, 1)
+
+  dinner.change_reply("Ann", :no)
+  expect dinner.merge(older) fails :in_and_out
+}
+
+test "whoever a closed list leaves out of a merge stays out after reopening" {
+  var set = Names.new(possible: ["Ann", "Bo"]).merge(Names.new(possible: ["Ann"]))
+  set.reopen()
+  expect set.has("Cy") == :unknown and set.has("Bo") == :no
+
+  set.change_reply("Bo", :unknown)
+  expect set.possible() == ["Ann", "Bo"]
+}
+
 test "a union's replies change apart from its operands'" {
   ann = Names.exactly(["Ann"])
   var pair = ann.union(Names.exactly(["Bo"]))
