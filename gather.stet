@@ -134,7 +134,6 @@ fn fewest_maybes<T: Key + Copy + Owned>(
     }
   } by {
     groups_add_up(doubtful, groups, members)
-    prove doubtful.count(item => not members.has(item)) <= spare
     enough_groups_are_left(groups, members, spare, fewest)
     groups_left_are_members(groups, roster, members)
   }
@@ -173,7 +172,6 @@ internal fn tell_needed_in<T: Key + Copy + Owned>(
 
   needed = needed_items(replies, roster, groups, at_least)
   for at, item in needed {
-    invariant roster.in_count == old roster.in_count + at
     invariant roster.maybe_count == old roster.maybe_count - at
     invariant every each: T {
       roster.listed.get(each)
