@@ -13,7 +13,7 @@ None.
 7. However it got there, a description answers as a new one would that was made from what it's now told, apart from the order of its lists.
 8. A change alters nothing that was told but what it names, and a refused change alters nothing at all.
 9. Converting leaves the original as it was, and a later change to either one doesn't reach the other.
-10. A converted description is certain of every item that's in all the sets that converting could make.
+10. A converted description is certain of every item that's in all the sets that converting could make, supposing that an open set's unlisted items could convert to anything.
 
 They hold within three limits, which the owner has accepted:
 - An open set never runs out of unlisted items, even if its type has few values.

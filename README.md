@@ -104,7 +104,7 @@ fn main() {
 ```
 
 If the set is told closed and no two listed items convert to the same one, its replies and limits come along unchanged. Otherwise the result keeps what still holds:
-- **Items that convert to the same one count once.** It takes the first one's place, and is told in if any of them was, out if all were, and otherwise maybe.
+- **Items that convert to the same one count once.** It takes the first one's place, and is told in if any of them was, out if all were, and otherwise maybe, unless it must be in.
 - **The upper limit drops** by one for each old item told in that shares its new item with an earlier one told in, so the maybes have as many seats left as before. The lower limit drops only as far as the smallest set that converting could make.
 - **A new item that must be in is certain.** If two of Ann, Bo and Cy come, and Ann and Bo convert to one household, that household must come. It's only forced if the result's limits force it in. Otherwise it's told in, and stays in if you loosen them.
 - **An open set stays open, but its outs become maybes,** even while it's full, since an unlisted item might convert to the same new item. Unlisted items might also all convert to one, so the lower limit is at most the number of new items told in, or 1 if there are none. If you know that different items never convert to the same one, put those back with `exclude` and `limit_size`.

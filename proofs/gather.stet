@@ -23,6 +23,7 @@ proof fn certain_items_gather<T: Key + Copy + Owned>(replies: [(T, Answer)], ros
   pigeonhole(told(roster, :yes), item => item, certain)
 }
 
+// Whether the counts say how often each item occurs, and so are positive and add up to them all.
 spec fn is_tally<T: Key + Copy + Owned>(counts: Map<T, Int>, items: [T]) -> Bool {
   counts.values().sum() == items.size
     and counts.values().all(count => count >= 1)
