@@ -1,3 +1,4 @@
+import partset { Answer }
 import ./model { verdict }
 
 table outcomes(answer: Answer) -> List<Bool> {

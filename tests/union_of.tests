@@ -1,7 +1,7 @@
 // Uniting a whole list of descriptions.
 
+import partset { Limits, PartialSet }
 import ./model { Description, members_of, numbers_below }
-import ./partset { Limits, PartialSet }
 
 type Names = PartialSet<Text>
 type Numbers = PartialSet<Int>

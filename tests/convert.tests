@@ -4,7 +4,7 @@ import ./model {
   Conversion, Description, Item, expect_summary, images, members_of, numbers_below,
   small_descriptions, verdict,
 }
-import ./partset { Answer, Limits, PartialSet }
+import partset { Answer, Limits, PartialSet }
 
 type Names = PartialSet<Text>
 type Numbers = PartialSet<Int>

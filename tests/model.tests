@@ -1,8 +1,7 @@
 // A slow, obvious model, which answers a question by trying every set that fits a description.
 // Items are small numbers, and a *world* is a set of them with one bit for each.
 
-import ./answer { Answer }
-import ./partset { Contradiction, Limits, PartialSet }
+import partset { Answer, Contradiction, Limits, PartialSet }
 
 // Descriptions only list the first four items. The others are *strangers*, which stand in for the
 // endless supply of unlisted ones. Two limited sets can't have more than eight between them, and an

@@ -1,3 +1,4 @@
+import partset { Answer, Contradiction, Limits, PartialSet }
 import ./model {
   Description, Item, Limit, between, compare, expect_exactly, expect_summary, is_in, largest,
   refusal, results, size_clash, size_of, small_descriptions, smallest, verdict,

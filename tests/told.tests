@@ -4,7 +4,7 @@ import ./model {
   Conversion, Description, Item, Limit, Mention, expect_told, images, is_in, numbers_below, refusal,
   smallest,
 }
-import ./partset { Answer, Limits, PartialSet }
+import partset { Answer, Limits, PartialSet }
 
 type Names = PartialSet<Text>
 
