@@ -1,15 +1,11 @@
 // Converting a description's items.
 
+import ./helpers { Names, Numbers, expect_order, sizes }
 import ./model {
   Conversion, Description, Item, expect_summary, images, members_of, numbers_below,
   small_descriptions, verdict,
 }
 import partset { Answer, Limits, PartialSet }
-
-type Names = PartialSet<Text>
-type Numbers = PartialSet<Int>
-
-fn sizes(at_least: Size, at_most: Size?) -> Limits { Limits { at_least, at_most } }
 
 fn small_dinner() -> Names {
   Names.new(["Ann", "Bo", "Cy"], ["Di", "Ed"], ["Flo"], at_most: 4)
@@ -201,11 +197,5 @@ test "among eight guests, a household is certain just if every party has one of 
 test "new items keep the order of the old ones" (replies: [(u8, Answer)]) {
   var guests = Numbers.exactly([])
   guests.change_replies(replies.map(((guest, reply)) => (Int(guest), reply)))
-  var order = List<Int>()
-  for (guest, _) in replies { order.push_unique(guest / 10) }
-
-  set = households(guests)
-  expect set.certain() == order.filter(item => set.has(item) == :yes)
-  expect set.possible() == order.filter(item => set.has(item) == :unknown)
-  expect set.excluded() == order.filter(item => set.has(item) == :no)
+  expect_order(households(guests), replies.map(((guest, _)) => guest / 10))
 }

@@ -1,10 +1,9 @@
 import partset { Answer, Contradiction, Limits, PartialSet }
+import ./helpers { Names, expect_order }
 import ./model {
   Description, Item, Limit, between, compare, expect_exactly, expect_summary, is_in, largest,
   refusal, results, size_clash, size_of, small_descriptions, smallest, verdict,
 }
-
-type Names = PartialSet<Text>
 
 test "three are coming, five might, and only six will fit" {
   party = Names.new(["Ann", "Bo", "Cy"], ["Di", "Ed", "Flo", "Gus", "Hal"], at_most: 6)
@@ -352,15 +351,6 @@ test "a result lists the left operand's items first" {
   expect left.intersection(right).excluded() == ["Hal", "Ed"]
   expect left.difference(right).possible() == ["Di", "Bo", "Flo", "Ed", "Ann"]
   expect left.merge(right).possible() == ["Bo", "Flo", "Ann"]
-}
-
-// Expects the set to list just these items, each in the place where it first appears.
-fn expect_order(set: PartialSet<Int>, items: [Int]) {
-  var order = List<Int>()
-  for item in items { order.push_unique(item) }
-  expect set.certain() == order.filter(item => set.has(item) == :yes)
-  expect set.possible() == order.filter(item => set.has(item) == :unknown)
-  expect set.excluded() == order.filter(item => set.has(item) == :no)
 }
 
 // Unlike the model's descriptions, these have items in any order, and with repeats.

@@ -1,14 +1,11 @@
 // What a description is told, as opposed to what its limits force.
 
+import ./helpers { Names, one_seat_dinner, sizes }
 import ./model {
   Conversion, Description, Item, Limit, Mention, expect_told, images, is_in, numbers_below, refusal,
   smallest,
 }
 import partset { Answer, Limits, PartialSet }
-
-type Names = PartialSet<Text>
-
-fn sizes(at_least: Size, at_most: Size?) -> Limits { Limits { at_least, at_most } }
 
 test "a new description is told just what it's given" (description: Description) {
   expect_told(description.build() else return, description)
@@ -157,8 +154,6 @@ test "a repeated item gets its last reply and its first place" {
   expect car.change_replies([("Di", :no), ("Ed", :yes), ("Di", :yes)]) fails :no_size_fits(3, 2)
   expect car == Names.new(["Ann"], ["Cy", "Bo"], at_most: 2)
 }
-
-fn one_seat_dinner() -> Names { Names.new(["Ann"], ["Bo"], at_most: 1) }
 
 test "a caller can tell a misspelled name from a guest's" {
   var dinner = one_seat_dinner()

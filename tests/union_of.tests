@@ -1,12 +1,8 @@
 // Uniting a whole list of descriptions.
 
 import partset { Limits, PartialSet }
+import ./helpers { Names, Numbers, sizes }
 import ./model { Description, members_of, numbers_below }
-
-type Names = PartialSet<Text>
-type Numbers = PartialSet<Int>
-
-fn sizes(at_least: Size, at_most: Size?) -> Limits { Limits { at_least, at_most } }
 
 test "20,000 clubs each send at most two of their ten members" {
   clubs = numbers_below(20_000)
