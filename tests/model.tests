@@ -233,3 +233,112 @@ pub fn small_descriptions() -> List<Description> {
 
   found
 }
+
+table mention_of(reply: Answer) -> Mention {
+  :yes     => :certain
+  :no      => :excluded
+  :unknown => :possible
+}
+
+fn lower_of(a: Limit?, b: Limit?) -> Limit? {
+  if a is some(x) and b is some(y) { min(x, y) } else { a else b }
+}
+
+pub type Fact = include(Item) | exclude(Item) | limit_size(Limit, Limit?) | close
+
+pub type Change =
+  | change_reply(Item, Answer)
+  | change_replies(List<(Item, Answer)>)
+  | replace_limits(Limit, Limit?)
+  | reopen
+
+pub type Step = fact(Fact) | change(Change)
+
+// What a set has been told after the step, if that's accepted.
+pub fn told_after(before: Description, step: Step) -> Description {
+  var told = before
+  match step {
+    :fact(:include(item)) => told.mentions[item] = :certain
+    :fact(:exclude(item)) => told.mentions[item] = :excluded
+    :fact(:limit_size(fewest, most)) => {
+      told.at_least = max(told.at_least, fewest)
+      told.at_most = lower_of(told.at_most, most)
+    }
+    :fact(:close) => told.is_open = false
+    :change(:reopen) => told.is_open = true
+    :change(:replace_limits(at_least, at_most)) => told = Description { ..told, at_least, at_most }
+    :change(:change_reply(item, reply)) => told.mentions[item] = mention_of(reply)
+    :change(:change_replies(replies)) => for (item, reply) in replies {
+      told.mentions[item] = mention_of(reply)
+    }
+  }
+
+  told
+}
+
+// Unlike a change, a fact can't overturn a reply.
+pub fn goes_against_reply(told: Description, step: Step) -> Bool {
+  step is :fact(:include(item)) and told.reply(item) == :no
+    or step is :fact(:exclude(item)) and told.reply(item) == :yes
+}
+
+// What a merge is told, if it's accepted.
+pub fn pooled(a: Description, b: Description) -> Description {
+  var both = Description {
+    ..a,
+    at_least: max(a.at_least, b.at_least),
+    at_most: lower_of(a.at_most, b.at_most),
+    is_open: a.is_open and b.is_open,
+  }
+
+  for item, edit mention in both.mentions {
+    if mention == :unlisted and b.mentions[item] == :unlisted { continue }
+    mention = mention_of(if b.reply(item) == :unknown { a.reply(item) } else { b.reply(item) })
+  }
+
+  both
+}
+
+// Why two lists have no world in common.
+pub fn merge_clash(left: [Int], right: [Int]) -> Contradiction {
+  right_by_items = Set.of(between(right))
+  by_items = between(left).filter(world => right_by_items.has(world))
+  if by_items.is_empty() { return :in_and_out }
+  size_clash(
+    [smallest(left), smallest(right), smallest(by_items)],
+    [largest(left), largest(right), largest(by_items)],
+  )
+}
+
+// What a conversion is told.
+pub fn converted(before: Description, conversion: Conversion) -> Description {
+  var after = before, shared_seats = 0
+  for new_item, edit mention in after.mentions {
+    sources = numbers_below(conversion.size)
+      .filter(item => before.mentions[item] != :unlisted and conversion[item] == new_item)
+      .map(item => before.mentions[item])
+    shared_seats += max(sources.count(source => source == :certain) - 1, 0)
+    mention = if sources.is_empty() {
+      :unlisted
+    } else if sources.has(:certain) {
+      :certain
+    } else if sources.has(:possible) or before.is_open {
+      :possible
+    } else {
+      :excluded
+    }
+  }
+
+  made = images(before.worlds(), conversion)
+  after.at_least = min(before.at_least, smallest(made))
+  if before.at_most is some(most) { after.at_most = most - shared_seats }
+
+  // An item that every converted set has is told in, unless the new limits force it.
+  allowed = after.worlds()
+  for item, edit mention in after.mentions {
+    is_forced = allowed.all(world => is_in(item, world))
+    if made.all(world => is_in(item, world)) and not is_forced { mention = :certain }
+  }
+
+  after
+}

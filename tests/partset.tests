@@ -1,7 +1,7 @@
 import partset { Answer, Contradiction, Limits, PartialSet }
-import ./helpers { Names, expect_order }
+import ./helpers { Names, expect_order, take_step }
 import ./model {
-  Description, Item, Limit, between, compare, expect_exactly, expect_summary, is_in, largest,
+  Description, Fact, Limit, compare, expect_exactly, expect_summary, is_in, largest, merge_clash,
   refusal, results, size_clash, size_of, small_descriptions, smallest, verdict,
 }
 
@@ -111,17 +111,6 @@ fn check_merge(a: Description, b: Description) {
   }
 }
 
-// Why two lists have no world in common.
-fn merge_clash(left: [Int], right: [Int]) -> Contradiction {
-  right_by_items = Set.of(between(right))
-  by_items = between(left).filter(world => right_by_items.has(world))
-  if by_items.is_empty() { return :in_and_out }
-  size_clash(
-    [smallest(left), smallest(right), smallest(by_items)],
-    [largest(left), largest(right), largest(by_items)],
-  )
-}
-
 test "a merge allows just the sets that fit both" (a: Description, b: Description) {
   check_merge(a, b)
 }
@@ -165,18 +154,6 @@ test "equality doesn't tell a forced answer from a told one" {
   expect full != Names.new(["Ann"], excluded: ["Cy"])
 }
 
-type Fact = include(Item) | exclude(Item) | at_least(Limit) | at_most(Limit) | close
-
-fn learn(edit set: PartialSet<Int>, fact: Fact) {
-  match fact {
-    :include(item) => set.include(item)
-    :exclude(item) => set.exclude(item)
-    :at_least(size) => set.limit_size(at_least: size)
-    :at_most(size) => set.limit_size(at_most: size)
-    :close => set.close()
-  }
-}
-
 test "each fact rules out just the sets that it's false of" (start: Description, facts: [Fact]) {
   var set = start.build() else return
   var worlds = start.worlds(), listed = start.listed()
@@ -184,20 +161,19 @@ test "each fact rules out just the sets that it's false of" (start: Description,
     remaining = worlds.filter(world => match fact {
       :include(item) => is_in(item, world)
       :exclude(item) => not is_in(item, world)
-      :at_least(size) => size_of(world) >= size
-      :at_most(size) => size_of(world) <= size
+      :limit_size(fewest, most) => fewest <= size_of(world) <= (most else size_of(world))
       :close => world & ~listed == 0
     })
 
     if remaining.is_empty() {
-      expect refusal(() => learn(edit set, fact)) == match fact {
+      expect refusal(() => take_step(edit set, :fact(fact))) == match fact {
         :include(_) | :exclude(_) => :in_and_out
-        :at_least(size) => :no_size_fits(size, largest(worlds))
-        :at_most(size) => :no_size_fits(smallest(worlds), size)
+        :limit_size(fewest, most) =>
+          size_clash([fewest, smallest(worlds)], [most else largest(worlds), largest(worlds)])
         :close => :no_size_fits(smallest(worlds), largest(worlds.map(world => world & listed)))
       }
     } else {
-      learn(edit set, fact)
+      take_step(edit set, :fact(fact))
       worlds = remaining
       if fact is :include(item) | :exclude(item) { listed |= 1 << item }
     }
@@ -292,7 +268,7 @@ fn outcomes(a: Raised, b: Raised, fact: Fact, base: Size) -> List<Text> {
   [
     outcome(base, () => left),
     outcome(base, () => {
-      learn(edit told, fact)
+      take_step(edit told, :fact(fact))
       told
     }),
     outcome(base, () => {
@@ -379,7 +355,7 @@ test "an item keeps its place as facts are added" (start: Lists, facts: [Fact]) 
   var set = start.build(), order = start.order()
   expect_order(set, order)
   for fact in facts {
-    is_accepted = refusal(() => learn(edit set, fact)) is none
+    is_accepted = refusal(() => take_step(edit set, :fact(fact))) is none
     if is_accepted and fact is :include(item) | :exclude(item) { order.push(item) }
     expect_order(set, order)
   }

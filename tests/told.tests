@@ -1,11 +1,10 @@
 // What a description is told, as opposed to what its limits force.
 
-import ./helpers { Names, one_seat_dinner, sizes }
+import partset { Limits }
+import ./helpers { Names, check_steps, one_seat_dinner, sizes }
 import ./model {
-  Conversion, Description, Item, Limit, Mention, expect_told, images, is_in, numbers_below, refusal,
-  smallest,
+  Conversion, Description, Step, converted, expect_told, largest, numbers_below, pooled,
 }
-import partset { Answer, Limits, PartialSet }
 
 test "a new description is told just what it's given" (description: Description) {
   expect_told(description.build() else return, description)
@@ -182,107 +181,8 @@ test "changes cope with no replies at all, crossed limits and the largest ones" 
   expect crowd.union(crowd).told_limits() == sizes(largest, none)
 }
 
-table mention_of(reply: Answer) -> Mention {
-  :yes     => :certain
-  :no      => :excluded
-  :unknown => :possible
-}
-
-fn lower_of(a: Limit?, b: Limit?) -> Limit? {
-  if a is some(x) and b is some(y) { min(x, y) } else { a else b }
-}
-
-type Step =
-  | include(Item)
-  | exclude(Item)
-  | limit_size(Limit, Limit?)
-  | close
-  | change_reply(Item, Answer)
-  | change_replies(List<(Item, Answer)>)
-  | replace_limits(Limit, Limit?)
-  | reopen
-
-fn take_step(edit set: PartialSet<Int>, step: Step) {
-  match step {
-    :include(item) => set.include(item)
-    :exclude(item) => set.exclude(item)
-    :limit_size(fewest, most) => set.limit_size(fewest, most.map(size => Size(size)))
-    :close => set.close()
-    :reopen => set.reopen()
-    :replace_limits(fewest, most) => set.replace_limits(fewest, most.map(size => Size(size)))
-    :change_reply(item, reply) => set.change_reply(item, reply)
-    :change_replies(replies) =>
-      set.change_replies(replies.map(((item, reply)) => (Int(item), reply)))
-  }
-}
-
-// What a set has been told after the step, if that's accepted.
-fn told_after(before: Description, step: Step) -> Description {
-  var told = before
-  match step {
-    :include(item) => told.mentions[item] = :certain
-    :exclude(item) => told.mentions[item] = :excluded
-    :limit_size(fewest, most) => {
-      told.at_least = max(told.at_least, fewest)
-      told.at_most = lower_of(told.at_most, most)
-    }
-    :close => told.is_open = false
-    :reopen => told.is_open = true
-    :replace_limits(at_least, at_most) => told = Description { ..told, at_least, at_most }
-    :change_reply(item, reply) => told.mentions[item] = mention_of(reply)
-    :change_replies(replies) => for (item, reply) in replies {
-      told.mentions[item] = mention_of(reply)
-    }
-  }
-
-  told
-}
-
-// Unlike a change, a fact can't overturn a reply.
-fn goes_against_reply(told: Description, step: Step) -> Bool {
-  step is :include(item) and told.reply(item) == :no
-    or step is :exclude(item) and told.reply(item) == :yes
-}
-
-fn check_steps(take set: PartialSet<Int>, start: Description, steps: [Step]) {
-  var told = start
-  for step in steps {
-    wanted = told_after(told, step)
-    if goes_against_reply(told, step) or wanted.worlds().is_empty() {
-      expected = if step is :include(_) | :exclude(_) {
-        :in_and_out
-      } else {
-        refusal(() => { _ = wanted.describe() })
-      }
-
-      expect refusal(() => take_step(edit set, step)) == expected
-    } else {
-      take_step(edit set, step)
-      told = wanted
-    }
-
-    expect_told(set, told)
-  }
-}
-
 test "each step tells just what it names, or is refused" (start: Description, steps: [Step]) {
   check_steps(start.build() else return, start, steps)
-}
-
-fn pooled(a: Description, b: Description) -> Description {
-  var both = Description {
-    ..a,
-    at_least: max(a.at_least, b.at_least),
-    at_most: lower_of(a.at_most, b.at_most),
-    is_open: a.is_open and b.is_open,
-  }
-
-  for item, edit mention in both.mentions {
-    if mention == :unlisted and b.mentions[item] == :unlisted { continue }
-    mention = mention_of(if b.reply(item) == :unknown { a.reply(item) } else { b.reply(item) })
-  }
-
-  both
 }
 
 test "a merge pools what both sides were told" (a: Description, b: Description, steps: [Step]) {
@@ -309,38 +209,6 @@ test "an operation's result is told its items, and only limits that they don't i
     expect set.told_limits().at_least == if at_least > set.certain().size { at_least } else { 0 }
     expect set.told_limits().at_most == if is_tighter { at_most } else { none }
   }
-}
-
-fn converted(before: Description, conversion: Conversion) -> Description {
-  var after = before, shared_seats = 0
-  for new_item, edit mention in after.mentions {
-    sources = numbers_below(conversion.size)
-      .filter(item => before.mentions[item] != :unlisted and conversion[item] == new_item)
-      .map(item => before.mentions[item])
-    shared_seats += max(sources.count(source => source == :certain) - 1, 0)
-    mention = if sources.is_empty() {
-      :unlisted
-    } else if sources.has(:certain) {
-      :certain
-    } else if sources.has(:possible) or before.is_open {
-      :possible
-    } else {
-      :excluded
-    }
-  }
-
-  made = images(before.worlds(), conversion)
-  after.at_least = min(before.at_least, smallest(made))
-  if before.at_most is some(most) { after.at_most = most - shared_seats }
-
-  // An item that every converted set has is told in, unless the new limits force it.
-  allowed = after.worlds()
-  for item, edit mention in after.mentions {
-    is_forced = allowed.all(world => is_in(item, world))
-    if made.all(world => is_in(item, world)) and not is_forced { mention = :certain }
-  }
-
-  after
 }
 
 test "a conversion is told what still holds, and changes like any other set" (
