@@ -1,11 +1,11 @@
 // Converting a description's items.
 
-import ./helpers { Names, Numbers, expect_order, sizes }
+import partset { Answer }
+import ./helpers { Names, Numbers, check_steps, expect_order, sizes }
 import ./model {
-  Conversion, Description, Item, expect_summary, images, members_of, numbers_below,
-  small_descriptions, verdict,
+  Conversion, Description, Item, Step, converted, expect_summary, expect_told, images, members_of,
+  numbers_below, small_descriptions, verdict,
 }
-import partset { Answer, Limits, PartialSet }
 
 fn small_dinner() -> Names {
   Names.new(["Ann", "Bo", "Cy"], ["Di", "Ed"], ["Flo"], at_most: 4)
@@ -175,6 +175,16 @@ test "so does each way for three items to share new ones, in every small descrip
   conversion: Conversion =
     each([2, 0, 1, 3], [0, 0, 1, 1], [0, 1, 0, 2], [1, 0, 0, 0], [3, 3, 3, 3])
   for description in small_descriptions() { check_against_model(description, conversion) }
+}
+
+test "a conversion is told what still holds, and changes like any other set" (
+  start: Description,
+  conversion: Conversion,
+  steps: [Step],
+) {
+  set = (start.build() else return).convert(item => Int(conversion[item]))
+  expect_told(set, converted(start, conversion))
+  check_steps(set, converted(start, conversion), steps)
 }
 
 // The model lists too few items for several households to be needed while another isn't.

@@ -1,8 +1,8 @@
 import partset { Answer, Contradiction, Limits, PartialSet }
 import ./helpers { Names, expect_order, take_step }
 import ./model {
-  Description, Fact, Limit, compare, expect_exactly, expect_summary, is_in, largest, merge_clash,
-  refusal, results, size_clash, size_of, small_descriptions, smallest, verdict,
+  Description, Fact, Limit, compare, expect_exactly, expect_summary, is_in, largest, refusal,
+  results, size_clash, size_of, small_descriptions, smallest, verdict,
 }
 
 test "three are coming, five might, and only six will fit" {
@@ -63,63 +63,6 @@ test "a description allows just the sets that fit it" (description: Description)
       [description.at_most else largest(by_items), largest(by_items)],
     )
   }
-}
-
-test "merging can settle what neither description did" {
-  host = Names.new(["Ann"], ["Bo", "Cy"], at_most: 2)
-  rumor = Names.new(["Bo"], is_open: true)
-  merged = host.merge(rumor)
-  expect merged.certain() == ["Ann", "Bo"] and merged.excluded() == ["Cy"]
-}
-
-test "merging two open sets keeps every name" {
-  first = Names.new(possible: ["Ann"], excluded: ["Bo"], is_open: true)
-  merged = first.merge(Names.new(possible: ["Cy"], excluded: ["Di"], is_open: true))
-  expect merged.possible() == ["Ann", "Cy"] and merged.excluded() == ["Bo", "Di"]
-}
-
-test "incompatible descriptions are a contradiction" {
-  ann = Names.new(["Ann"], at_most: 2, is_open: true)
-  expect ann.merge(Names.exactly([])) fails :in_and_out
-  expect Names.exactly([]).merge(ann) fails :in_and_out
-  expect ann.merge(Names.new(["Bo", "Cy"], is_open: true)) fails :no_size_fits(3, 2)
-}
-
-test "open descriptions are incompatible just if their limits are, however large" {
-  huge = Names.new(excluded: ["Ann"], at_least: 9_000_000_000, is_open: true)
-  expect huge.merge(Names.new(at_most: 9_000_000_000, is_open: true))
-      .has_size(9_000_000_000, 9_000_000_000)
-    == :yes
-  expect huge.merge(Names.new(at_most: 5, is_open: true)) fails :no_size_fits(9_000_000_000, 5)
-  expect huge.merge(Names.new(possible: ["Ann", "Bo"])) fails :no_size_fits(9_000_000_000, 1)
-}
-
-test "the items behind a contradiction can be listed" {
-  host = Names.new(["Ann", "Bo"], ["Cy"])
-  rumor = Names.new(["Cy", "Di"], excluded: ["Bo"], is_open: true)
-  expect host.disputed_with(rumor) == ["Bo", "Di"]
-}
-
-fn check_merge(a: Description, b: Description) {
-  left = a.build() else return
-  right = b.build() else return
-  merged: PartialSet<Int>? = left.merge(right) catch _ { none }
-  right_worlds = Set.of(b.worlds())
-  expect_exactly(merged, a.worlds().filter(world => right_worlds.has(world)))
-  if merged is none {
-    expect refusal(() => { _ = left.merge(right) }) == merge_clash(a.worlds(), b.worlds())
-  }
-}
-
-test "a merge allows just the sets that fit both" (a: Description, b: Description) {
-  check_merge(a, b)
-}
-
-test "merging again, or the other way round, adds nothing" (a: Description, b: Description) {
-  left = a.build() else return
-  right = b.build() else return
-  merged = left.merge(right) catch _ { return }
-  expect right.merge(left) == merged and merged.merge(left) == merged
 }
 
 fn check_equality(a: Description, b: Description) {

@@ -2,9 +2,7 @@
 
 import partset { Limits }
 import ./helpers { Names, check_steps, one_seat_dinner, sizes }
-import ./model {
-  Conversion, Description, Step, converted, expect_told, largest, numbers_below, pooled,
-}
+import ./model { Description, Step, expect_told, largest, numbers_below }
 
 test "a new description is told just what it's given" (description: Description) {
   expect_told(description.build() else return, description)
@@ -101,40 +99,6 @@ test "reopening frees those who were forced in, but not those who were told out"
   expect pair.possible() == ["Ann", "Bo"] and pair.excluded() == ["Cy"]
 }
 
-test "a merge isn't told what was only forced" {
-  cy = Names.new(possible: ["Cy"], is_open: true)
-  var open = Names.new(["Ann"], ["Bo"], at_most: 1, is_open: true).merge(cy)
-  expect open.forced_out() == ["Bo", "Cy"]
-  open.change_reply("Ann", :no)
-  expect open.is_open() and open.possible() == ["Bo", "Cy"] and open.sizes() == sizes(0, 1)
-
-  var closed = Names.new(["Ann"], ["Bo"], at_most: 1).merge(cy)
-  expect closed.reply("Cy") == :no
-  closed.change_reply("Ann", :no)
-  expect closed.possible() == ["Bo"]
-}
-
-test "merging with an older copy undoes a change that loosened the set" {
-  var dinner = one_seat_dinner()
-  older = copy dinner
-  dinner.change_reply("Ann", :unknown)
-  dinner.replace_limits(at_most: 2)
-  merged = dinner.merge(older)
-  expect merged.reply("Ann") == :yes and merged.told_limits() == sizes(0, 1)
-
-  dinner.change_reply("Ann", :no)
-  expect dinner.merge(older) fails :in_and_out
-}
-
-test "whoever a closed list leaves out of a merge stays out after reopening" {
-  var set = Names.new(possible: ["Ann", "Bo"]).merge(Names.new(possible: ["Ann"]))
-  set.reopen()
-  expect set.has("Cy") == :unknown and set.has("Bo") == :no
-
-  set.change_reply("Bo", :unknown)
-  expect set.possible() == ["Ann", "Bo"]
-}
-
 test "a union's replies change apart from its operands'" {
   ann = Names.exactly(["Ann"])
   var pair = ann.union(Names.exactly(["Bo"]))
@@ -185,14 +149,6 @@ test "each step tells just what it names, or is refused" (start: Description, st
   check_steps(start.build() else return, start, steps)
 }
 
-test "a merge pools what both sides were told" (a: Description, b: Description, steps: [Step]) {
-  left = a.build() else return
-  right = b.build() else return
-  merged = left.merge(right) catch _ { return }
-  expect_told(merged, pooled(a, b))
-  check_steps(merged, pooled(a, b), steps)
-}
-
 test "an operation's result is told its items, and only limits that they don't imply" (
   a: Description,
   b: Description,
@@ -209,14 +165,4 @@ test "an operation's result is told its items, and only limits that they don't i
     expect set.told_limits().at_least == if at_least > set.certain().size { at_least } else { 0 }
     expect set.told_limits().at_most == if is_tighter { at_most } else { none }
   }
-}
-
-test "a conversion is told what still holds, and changes like any other set" (
-  start: Description,
-  conversion: Conversion,
-  steps: [Step],
-) {
-  set = (start.build() else return).convert(item => Int(conversion[item]))
-  expect_told(set, converted(start, conversion))
-  check_steps(set, converted(start, conversion), steps)
 }
