@@ -1,23 +1,18 @@
-// What a description is told, as opposed to what its limits force.
+// Adding facts, and changing what a description was told.
 
-import partset { Limits }
-import ./helpers { Names, check_steps, one_seat_dinner, sizes }
-import ./model { Description, Step, expect_told, largest, numbers_below }
-
-test "a new description is told just what it's given" (description: Description) {
-  expect_told(description.build() else return, description)
+import ./helpers { Names, check_steps, one_seat_dinner, sizes, take_step }
+import ./model {
+  Description, Fact, Step, expect_exactly, is_in, largest, refusal, size_clash, size_of, smallest,
 }
 
-test "a set that's fully known, or not known at all, is told no limits" {
-  pair = Names.exactly(["Ann", "Bo"])
-  expect pair.reply("Ann") == :yes and pair.reply("Zed") == :no and not pair.is_told_open()
-  expect pair.told_limits() == sizes(0, none) and pair.forced_in() == []
-  expect Names.unknown().is_told_open() and Names.unknown().told_limits() == sizes(0, none)
-}
-
-test "forced items come in listing order" {
-  expect Names.new(["Bo"], ["Di", "Ann", "Cy"], at_least: 4).forced_in() == ["Di", "Ann", "Cy"]
-  expect Names.new(["Bo"], ["Di", "Ann", "Cy"], at_most: 1).forced_out() == ["Di", "Ann", "Cy"]
+test "a fact that's refused says what clashed" {
+  var party = Names.new(["Ann", "Bo"], ["Cy"], ["Di"], at_least: 4, at_most: 6, is_open: true)
+  expect party.include("Di") fails :in_and_out
+  expect party.exclude("Ann") fails :in_and_out
+  expect party.limit_size(at_least: 7) fails :no_size_fits(7, 6)
+  expect party.limit_size(at_most: 1) fails :no_size_fits(4, 1)
+  expect party.limit_size(at_least: 6, at_most: 5) fails :no_size_fits(6, 5)
+  expect party.close() fails :no_size_fits(4, 3)
 }
 
 fn full_dinner() -> Names {
@@ -99,17 +94,6 @@ test "reopening frees those who were forced in, but not those who were told out"
   expect pair.possible() == ["Ann", "Bo"] and pair.excluded() == ["Cy"]
 }
 
-test "a union's replies change apart from its operands'" {
-  ann = Names.exactly(["Ann"])
-  var pair = ann.union(Names.exactly(["Bo"]))
-  expect pair.told_limits() == sizes(0, none)
-  pair.change_reply("Ann", :no)
-  expect pair.certain() == ["Bo"] and pair.is_fully_known() and ann.has("Ann") == :yes
-
-  plus_one = ann.union(Names.new(possible: ["Bo", "Cy"], at_most: 1))
-  expect plus_one.sizes() == sizes(1, 2) and plus_one.told_limits() == sizes(0, 2)
-}
-
 test "a repeated item gets its last reply and its first place" {
   var car = Names.new(["Ann"], at_most: 2)
   car.change_replies([("Cy", :no), ("Bo", :yes), ("Bo", :unknown), ("Cy", :yes), ("Cy", :unknown)])
@@ -145,24 +129,34 @@ test "changes cope with no replies at all, crossed limits and the largest ones" 
   expect crowd.union(crowd).told_limits() == sizes(largest, none)
 }
 
-test "each step tells just what it names, or is refused" (start: Description, steps: [Step]) {
-  check_steps(start.build() else return, start, steps)
+test "each fact rules out just the sets that it's false of" (start: Description, facts: [Fact]) {
+  var set = start.build() else return
+  var worlds = start.worlds(), listed = start.listed()
+  for fact in facts {
+    remaining = worlds.filter(world => match fact {
+      :include(item) => is_in(item, world)
+      :exclude(item) => not is_in(item, world)
+      :limit_size(fewest, most) => fewest <= size_of(world) <= (most else size_of(world))
+      :close => world & ~listed == 0
+    })
+
+    if remaining.is_empty() {
+      expect refusal(() => take_step(edit set, :fact(fact))) == match fact {
+        :include(_) | :exclude(_) => :in_and_out
+        :limit_size(fewest, most) =>
+          size_clash([fewest, smallest(worlds)], [most else largest(worlds), largest(worlds)])
+        :close => :no_size_fits(smallest(worlds), largest(worlds.map(world => world & listed)))
+      }
+    } else {
+      take_step(edit set, :fact(fact))
+      worlds = remaining
+      if fact is :include(item) | :exclude(item) { listed |= 1 << item }
+    }
+
+    expect_exactly(set, worlds)
+  }
 }
 
-test "an operation's result is told its items, and only limits that they don't imply" (
-  a: Description,
-  b: Description,
-) {
-  left = a.build() else return
-  right = b.build() else return
-  for set in [left.union(right), left.intersection(right), left.difference(right)] {
-    for item in numbers_below(5) { expect set.reply(item) == set.has(item) }
-    expect set.is_told_open() == set.is_open() and set.forced_in() + set.forced_out() == []
-
-    Limits { at_least, at_most } = set.sizes()
-    candidates = set.certain().size + set.possible().size
-    is_tighter = at_most is some(most) and (set.is_open() or most < candidates)
-    expect set.told_limits().at_least == if at_least > set.certain().size { at_least } else { 0 }
-    expect set.told_limits().at_most == if is_tighter { at_most } else { none }
-  }
+test "each step tells just what it names, or is refused" (start: Description, steps: [Step]) {
+  check_steps(start.build() else return, start, steps)
 }
