@@ -91,6 +91,19 @@ test "a full table stays full when two of its guests share an item" {
   expect set.possible() == [2]
 }
 
+test "a household that cancels frees one seat, and its guests free two" {
+  var guests = Numbers.new([10, 11], [20, 30], at_most: 2)
+  var set = households(guests)
+  set.change_reply(1, :no)
+  set.include(2)
+  expect set.forced_out() == [3] and set.sizes() == sizes(1, 1)
+
+  guests.change_replies([(10, :no), (11, :no)])
+  guests.include(20)
+  again = households(guests)
+  expect again.certain() == [2] and again.possible() == [3] and again.sizes() == sizes(1, 2)
+}
+
 test "a lower limit drops to the fewest new items that could meet it" {
   guests: List<Int> = [10, 20, 21, 22, 30, 31]
   for at_least, fewest in [0, 1, 1, 1, 2, 2, 3] {
@@ -135,6 +148,14 @@ test "households that the new limits force in aren't told in" {
   expect set.possible() == [1, 2]
 }
 
+test "a household that must come is still told in after another conversion" {
+  guests = Numbers.new(possible: [10, 11, 20], at_least: 2, at_most: 2)
+  set = households(guests).convert(item => item + 100)
+  expect set.certain() == [101] and set.reply(101) == :yes and set.possible() == [102]
+  expect set.sizes() == sizes(1, 2) and set.told_limits() == sizes(1, 2)
+  expect set.lists(101) and not set.lists(1) and not set.lists(10)
+}
+
 test "20,000 households must come if only one guest can stay away" {
   set = households(Numbers.new(possible: numbers_below(200_001), at_least: 200_000))
   expect set.possible().size == 1 and set.has(20_000) == :unknown
@@ -147,6 +168,15 @@ test "an open set's unlisted items may convert to an excluded one's item, or all
 
   crowd = Numbers.new([10, 20], at_least: Size.largest(), at_most: Size.largest(), is_open: true)
   expect households(crowd).told_limits() == sizes(2, Size.largest())
+}
+
+test "a caller can put back what converting an open set forgets" {
+  var set = Numbers.new([1], [2], [3], 3, 5, is_open: true).convert(item => item + 100)
+  expect set.possible() == [103, 102] and set.sizes() == sizes(1, 5)
+
+  set.exclude(103)
+  set.limit_size(at_least: 3)
+  expect set == Numbers.new([101], [102], [103], 3, 5, is_open: true)
 }
 
 test "an open set that's full has room for unlisted items again after a cancellation" {

@@ -39,6 +39,18 @@ test "the items behind a contradiction can be listed" {
   expect host.disputed_with(rumor) == ["Bo", "Di"]
 }
 
+test "a guest who was only shut out is disputed until there's room" {
+  var dinner = one_seat_dinner()
+  bo = Names.new(["Bo"], is_open: true)
+  expect dinner.merge(bo) fails :in_and_out
+  expect dinner.disputed_with(bo) == ["Bo"]
+
+  dinner.replace_limits(at_most: 2)
+  merged = dinner.merge(bo)
+  expect dinner.disputed_with(bo) == []
+  expect merged.certain() == ["Ann", "Bo"] and merged.is_fully_known()
+}
+
 test "a merge isn't told what was only forced" {
   cy = Names.new(possible: ["Cy"], is_open: true)
   var open = Names.new(["Ann"], ["Bo"], at_most: 1, is_open: true).merge(cy)

@@ -1,7 +1,7 @@
 // Uniting, intersecting, subtracting and comparing two sets.
 
 import partset { Limits }
-import ./helpers { Names, sizes }
+import ./helpers { Names, one_seat_dinner, sizes }
 import ./model { Description, compare, expect_summary, numbers_below, results, small_descriptions }
 
 test "two pairs out of three people have to share one" {
@@ -41,6 +41,27 @@ test "a union's replies change apart from its operands'" {
 
   plus_one = ann.union(Names.new(possible: ["Bo", "Cy"], at_most: 1))
   expect plus_one.sizes() == sizes(1, 2) and plus_one.told_limits() == sizes(0, 2)
+}
+
+test "an operation tells out a guest who was only shut out" {
+  var dinner = one_seat_dinner()
+  var union = dinner.union(Names.exactly([]))
+  expect union == dinner
+
+  dinner.change_reply("Ann", :no)
+  union.change_reply("Ann", :no)
+  expect dinner.possible() == ["Bo"] and union.excluded() == ["Ann", "Bo"]
+  expect union.is_empty() == :yes and union.is_fully_known()
+}
+
+test "a result keeps its limits when its replies change" {
+  var set = Names.exactly(["Ann"]).union(Names.new(possible: ["Bo", "Cy"], at_most: 1))
+  set.change_reply("Ann", :no)
+  expect set.possible() == ["Bo", "Cy"] and set.sizes() == sizes(0, 2)
+
+  set.include("Bo")
+  set.include("Cy")
+  expect set.certain() == ["Bo", "Cy"]
 }
 
 test "sizes can answer a question that no single member does" {

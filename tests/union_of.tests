@@ -82,4 +82,10 @@ test "grouping can change how narrow the sizes are" {
   b = Numbers.new(possible: [3, 4], at_least: 1, at_most: 1)
   c = Numbers.exactly([3, 4])
   expect a.union(b.union(c)).sizes() == sizes(3, 3) and a.union(b).union(c).sizes() == sizes(2, 4)
+
+  // The second half of a list gets the odd set.
+  narrow = Numbers.union_of([a, b, c])
+  wide = Numbers.union_of([c, a, b])
+  expect narrow.sizes() == sizes(3, 3) and wide.sizes() == sizes(2, 4)
+  for set in [narrow, wide] { expect set.certain() == [3, 4] and set.possible() == [1, 2] }
 }
