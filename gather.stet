@@ -9,12 +9,15 @@ import ./roster { Roster, add_count, size_is_count }
 
 // An item is in if any of its replies is. In an open set, an unlisted item may convert to it too,
 // so it starts as a maybe and is never told out.
-pub fn gathered_roster<T: Key + Copy + Owned>(replies: [(T, Answer)], is_open: Bool) -> Roster<T> {
-  claim result.is_told_open == is_open and is_gathered(result, replies)
+pub fn gathered_roster<T: Key + Copy + Owned>(
+  replies: [(T, Answer)],
+  is_told_open: Bool,
+) -> Roster<T> {
+  claim result.is_told_open == is_told_open and is_gathered(result, replies)
 
-  var roster = Roster<T>.new(is_open)
+  var roster = Roster<T>.new(is_told_open)
   for at, (item, reply) in replies {
-    invariant roster.is_told_open == is_open and is_gathered(roster, replies[..at])
+    invariant roster.is_told_open == is_told_open and is_gathered(roster, replies[..at])
 
     roster.record(item, reply.either(roster.reply(item)))
   }
@@ -43,9 +46,9 @@ pub fn gathered_groups<T: Key + Copy + Owned>(
   replies: [(T, Answer)],
   roster: Roster<T>,
 ) -> Map<T, Int> {
-  claim roster.is_told_open or is_tally(result, doubtful_items(replies, roster))
+  claim roster.is_told_open or is_tally(result, group_members(replies, roster))
 
-  if roster.is_told_open { Map() } else { tally(doubtful_items(replies, roster)) }
+  if roster.is_told_open { Map() } else { tally(group_members(replies, roster)) }
 }
 
 // What the old limits say about that roster, where members that share an item count once.
@@ -59,8 +62,8 @@ internal fn gathered_limits<T: Key + Copy + Owned>(
   spec candidates = replies.count(((_, reply)) => reply != :no)
   proved require is_gathered(roster, replies), limits.spans(max(limits.at_least, in_count))
   proved require roster.is_told_open or limits.at_least <= candidates
-  proved require roster.is_told_open or is_tally(groups, doubtful_items(replies, roster))
-  claim not result.intersection(roster.sizes()).is_empty()
+  proved require roster.is_told_open or is_tally(groups, group_members(replies, roster))
+  claim not result.intersection(roster.reply_sizes()).is_empty()
   claim if limits.at_most is some(most) {
     result.at_most is some(new_most) and new_most - roster.in_count == most - in_count
   } else {
@@ -114,7 +117,7 @@ fn fewest_maybes<T: Key + Copy + Owned>(
 ) -> Size {
   spec candidates = replies.count(((_, reply)) => reply != :no)
   proved require is_gathered(roster, replies), not roster.is_told_open, at_least <= candidates
-  proved require is_tally(groups, doubtful_items(replies, roster))
+  proved require is_tally(groups, group_members(replies, roster))
   claim roster.maybe_count - (candidates - at_least) <= result <= roster.maybe_count
   claim result <= max(at_least - replies.count(((_, reply)) => reply == :yes), 0)
   claim every members: Set<T> {
@@ -123,7 +126,7 @@ fn fewest_maybes<T: Key + Copy + Owned>(
     }
   }
 
-  spec doubtful = doubtful_items(replies, roster)
+  spec doubtful = group_members(replies, roster)
   spare = replies.count(((_, reply)) => reply != :no) - at_least
   fewest = fewest_groups_left(groups.values(), spare)
   proof size_is_count(groups.keys(), told(roster, :unknown), _ => true)
@@ -150,7 +153,7 @@ internal fn tell_needed_in<T: Key + Copy + Owned>(
 ) {
   proved require is_gathered(roster, replies)
   proved require roster.is_told_open or at_least <= replies.count(((_, reply)) => reply != :no)
-  proved require roster.is_told_open or is_tally(groups, doubtful_items(replies, roster))
+  proved require roster.is_told_open or is_tally(groups, group_members(replies, roster))
   claim roster.is_told_open == old roster.is_told_open
   claim roster.in_count + roster.maybe_count == old roster.in_count + old roster.maybe_count
   claim 0
@@ -210,7 +213,7 @@ fn needed_items<T: Key + Copy + Owned>(
 ) -> List<T> {
   proved require is_gathered(roster, replies)
   proved require roster.is_told_open or at_least <= replies.count(((_, reply)) => reply != :no)
-  proved require roster.is_told_open or is_tally(groups, doubtful_items(replies, roster))
+  proved require roster.is_told_open or is_tally(groups, group_members(replies, roster))
   claim result.all_distinct(item => item)
   claim result.size <= max(at_least - replies.count(((_, reply)) => reply == :yes), 0)
   claim every item: T {
@@ -218,7 +221,7 @@ fn needed_items<T: Key + Copy + Owned>(
   }
 
   if roster.is_told_open { return [] }
-  spec doubtful = doubtful_items(replies, roster)
+  spec doubtful = group_members(replies, roster)
   spare = replies.count(((_, reply)) => reply != :no) - at_least
   prove doubtful.size + replies.count(((_, reply)) => reply == :yes) <= at_least + spare
   proof few_groups_exceed(groups.values(), spare)
@@ -234,7 +237,7 @@ fn needed_items<T: Key + Copy + Owned>(
 }
 
 // Each of the roster's maybes, once for each old maybe that converts to it.
-fn doubtful_items<T: Key + Copy + Owned>(replies: [(T, Answer)], roster: Roster<T>) -> List<T> {
+fn group_members<T: Key + Copy + Owned>(replies: [(T, Answer)], roster: Roster<T>) -> List<T> {
   replies
     .filter(((item, reply)) => reply == :unknown and roster.reply(item) == :unknown)
     .map(((item, _)) => item)

@@ -7,7 +7,9 @@
 part proofs/overlap_reached, proofs/overlap_settled, proofs/overlap_sound
 
 import ./answer { Answer }
-import ./examples { agrees, certain_members, joined, meets, some_of, strangers, without_all }
+import ./proofs/witnesses {
+  agrees, certain_members, joined, meets, some_of, strangers, without_all,
+}
 import ./limits { Limits }
 import ./roster { Roster, counts_over, size_is_count }
 

@@ -8,7 +8,10 @@ must only panic explicitly
 import ./answer as answers
 import ./gather { gathered_groups, gathered_limits, gathered_roster, tell_needed_in }
 import ./limits as size_limits
-import ./overlap as overlaps { Overlap }
+import ./overlap {
+  Overlap, difference_is_settled, intersection_is_settled, settled_sides_have_choices,
+  sizes_are_sound, union_is_settled,
+}
 import ./roster { Roster, size_after_is_bounded, size_is_bounded, sizes_only_narrow }
 import ./set_algebra {
   is_difference, is_intersection, is_union, is_union_of, members_in, size_of_result,
@@ -20,7 +23,7 @@ pub type Limits = size_limits.Limits
 // A description of one finite set. It *allows* each set that the real one could turn out to be.
 // It keeps what it was *told* apart from what its limits *force*, so `limits` is just as told.
 pub type PartialSet<T: Key + Copy + Owned> { internal readonly roster: Roster<T>, limits: Limits }
-  claim not @limits.intersection(@roster.sizes()).is_empty()
+  claim not @limits.intersection(@roster.reply_sizes()).is_empty()
   claim @roster.forced == @roster.forced_by(@limits)
 
 // Two descriptions are equal if they list the same items, in any order, and allow the same sets.
@@ -91,7 +94,7 @@ pub fn PartialSet.new(
   claim (fails :in_and_out) == certain.any(item => excluded.has(item))
   claim if fails :no_size_fits(fewest, most) { at_least <= fewest and most < fewest }
 
-  var roster = Roster<T>.new(is_open)
+  var roster = Roster<T>.new(is_told_open: is_open)
   roster.add_unlisted(certain, :yes)
   if excluded.any(item => roster.has(item) == :yes) { fail :in_and_out }
   roster.add_unlisted(excluded, :no)
@@ -108,7 +111,7 @@ pub fn PartialSet.exactly(items: [T]) -> PartialSet<T> {
   claim every item: T { result.lists(item) == items.has(item) }
   claim result.is_told_what_it_knows()
 
-  var roster = Roster<T>.new(is_open: false)
+  var roster = Roster<T>.new(is_told_open: false)
   roster.add_unlisted(items, :yes)
   PartialSet { roster, limits: no_limits }
 }
@@ -119,7 +122,7 @@ pub fn PartialSet.unknown() -> PartialSet<T> {
   claim every item: T { not result.lists(item) }
   claim result.is_told_what_it_knows()
 
-  PartialSet { roster: Roster<T>.new(is_open: true), limits: no_limits }
+  PartialSet { roster: Roster<T>.new(is_told_open: true), limits: no_limits }
 }
 
 pub fn PartialSet.has(self, item: T) -> Answer { @roster.has(item) }
@@ -144,7 +147,7 @@ pub fn PartialSet.is_open(self) -> Bool { @roster.is_open() }
 pub fn PartialSet.sizes(self) -> Limits {
   claim @roster.is_settled(result)
 
-  @limits.intersection(@roster.sizes())
+  @limits.intersection(@roster.reply_sizes())
 }
 
 // The next three read what the set was told, and leave out what its limits only force. A reply is
@@ -236,7 +239,7 @@ pub fn PartialSet.union(self, other: PartialSet<T>) -> PartialSet<T> {
 
   roster = @roster.combine(other.roster, Answer.either)
   overlap = @overlap(other)
-  proof overlaps.union_is_settled(overlap, @roster, other.roster, roster)
+  proof union_is_settled(overlap, @roster, other.roster, roster)
   result_of(roster, overlap.union_sizes())
 }
 
@@ -252,7 +255,7 @@ pub fn PartialSet.intersection(self, other: PartialSet<T>) -> PartialSet<T> {
 
   roster = @roster.combine(other.roster, Answer.both)
   overlap = @overlap(other)
-  proof overlaps.intersection_is_settled(overlap, @roster, other.roster, roster)
+  proof intersection_is_settled(overlap, @roster, other.roster, roster)
   result_of(roster, overlap.intersection_sizes())
 }
 
@@ -268,7 +271,7 @@ pub fn PartialSet.difference(self, other: PartialSet<T>) -> PartialSet<T> {
 
   roster = @roster.combine(other.roster, Answer.but_not)
   overlap = @overlap(other)
-  proof overlaps.difference_is_settled(overlap, @roster, other.roster, roster)
+  proof difference_is_settled(overlap, @roster, other.roster, roster)
   result_of(roster, overlap.difference_sizes())
 }
 
@@ -336,7 +339,7 @@ fn result_of<T: Key + Copy + Owned>(take roster: Roster<T>, sizes: Limits) -> Pa
   claim identical(result.roster, old roster) and result.sizes() == sizes
   claim result.is_told_what_it_knows()
 
-  implied = roster.sizes()
+  implied = roster.reply_sizes()
   limits = Limits {
     at_least: if sizes.at_least == implied.at_least { 0 } else { sizes.at_least },
     at_most: if sizes.at_most == implied.at_most { none } else { sizes.at_most },
@@ -348,7 +351,7 @@ fn result_of<T: Key + Copy + Owned>(take roster: Roster<T>, sizes: Limits) -> Pa
 internal fn PartialSet.overlap(self, other: PartialSet<T>) -> Overlap {
   claim result.counts(@roster, other.roster)
   claim result.has_choices() by {
-    overlaps.settled_sides_have_choices(result, @roster, @sizes(), other.roster, other.sizes())
+    settled_sides_have_choices(result, @roster, @sizes(), other.roster, other.sizes())
   }
 
   claim every x: Set<T>, y: Set<T> {
@@ -356,7 +359,7 @@ internal fn PartialSet.overlap(self, other: PartialSet<T>) -> Overlap {
       result.has_room(x.size, y.size, x.count(item => y.has(item)))
     }
   } by {
-    overlaps.sizes_are_sound(result, @roster, @sizes(), other.roster, other.sizes(), x, y)
+    sizes_are_sound(result, @roster, @sizes(), other.roster, other.sizes(), x, y)
   }
 
   Overlap.new(@roster, @sizes(), other.roster, other.sizes())
@@ -494,7 +497,7 @@ pub fn PartialSet.close(edit self) fails Contradiction {
       and most == @certain().size + @possible().size
   }
 
-  check_fit(@roster.sizes_if_closed(), @limits)
+  check_fit(@roster.reply_sizes_if_closed(), @limits)
   @roster.close()
   @roster.settle(@limits)
 }
@@ -547,13 +550,13 @@ pub fn PartialSet.change_replies(edit self, replies: [(T, Answer)]) fails Contra
     if every item: T {
       (changes.get(item) else @reply(item)).allows(members.has(item))
     } {
-      @roster.sizes_after(changes).has(members.size)
+      @roster.reply_sizes_after(changes).has(members.size)
     }
   } by {
     size_after_is_bounded(@roster, changes, members)
   }
 
-  check_fit(@roster.sizes_after(changes), @limits)
+  check_fit(@roster.reply_sizes_after(changes), @limits)
   @roster.record_all(changes)
   @roster.settle(@limits)
 }
@@ -593,12 +596,12 @@ pub fn PartialSet.replace_limits(edit self, at_least: Size = 0, at_most: Size? =
 
   claim if fails {
     fails :no_size_fits(fewest, most)
-      and fewest == max(@roster.sizes().at_least, at_least)
-      and most == min(@roster.sizes().at_most else fewest, at_most else fewest)
+      and fewest == max(@roster.reply_sizes().at_least, at_least)
+      and most == min(@roster.reply_sizes().at_most else fewest, at_most else fewest)
   }
 
   limits = Limits { at_least, at_most }
-  check_fit(@roster.sizes(), limits)
+  check_fit(@roster.reply_sizes(), limits)
   @limits = limits
   @roster.settle(limits)
 }
@@ -623,12 +626,12 @@ fn settled<T: Key + Copy + Owned>(take roster: Roster<T>, limits: Limits) -> Par
   }
 
   prove every members: Set<T> {
-    if roster.replies_allow(members) { roster.sizes().has(members.size) }
+    if roster.replies_allow(members) { roster.reply_sizes().has(members.size) }
   } by {
     size_is_bounded(roster, members)
   }
 
-  check_fit(roster.sizes(), limits)
+  check_fit(roster.reply_sizes(), limits)
   roster.settle(limits)
   PartialSet { roster, limits }
 }

@@ -2,9 +2,13 @@
 
 part proofs/conversion
 
-import ./examples { doubtful_item, example_for_item, example_of_size, joined, some_of, strangers }
+import ./proofs/witnesses {
+  doubtful_item, witness_for_item, witness_of_size, joined, some_of, strangers,
+}
 import ./gather { can_come_from, count_others, gathered_roster, told }
-import ./overlap as overlaps
+import ./overlap {
+  difference_sizes_are_reached, intersection_sizes_are_reached, union_sizes_are_reached,
+}
 import ./partset { Answer, Limits, PartialSet }
 import ./roster { Roster, counts_over, size_is_bounded, size_is_count, sizes_only_narrow }
 
@@ -133,7 +137,7 @@ pub proof fn every_size_can_be_met(set: PartialSet<Int>, size: Size) {
   claim set.sizes().spans(size)
       == any members: SpecSet<Int> { fits(set, members) and members.size() == size } by {
     if set.sizes().spans(size) {
-      prove fits(set, example_of_size(set.roster, set.sizes(), size))
+      prove fits(set, witness_of_size(set.roster, set.sizes(), size))
     }
   }
 }
@@ -145,7 +149,7 @@ pub fn merged(a: PartialSet<Int>, b: PartialSet<Int>) -> PartialSet<Int> {
   }
 
   both = a.merge(b)
-  spec common = example_of_size(both.roster, both.sizes(), both.sizes().at_least)
+  spec common = witness_of_size(both.roster, both.sizes(), both.sizes().at_least)
   proof sizes_only_narrow(a.roster, both.roster)
   proof sizes_only_narrow(b.roster, both.roster)
   prove a.sizes().spans(common.size()) and b.sizes().spans(common.size())
@@ -159,7 +163,7 @@ pub proof fn has_is_exact(set: PartialSet<Int>, item: Int, truth: Bool) {
     == any members: SpecSet<Int> { fits(set, members) and members.has(item) == truth }
 
   if set.has(item).allows(truth) {
-    prove fits(set, example_for_item(set.roster, set.sizes(), item, truth))
+    prove fits(set, witness_for_item(set.roster, set.sizes(), item, truth))
   }
 }
 
@@ -177,7 +181,7 @@ pub proof fn has_size_is_exact(set: PartialSet<Int>, asked: Limits, truth: Bool)
   }
 
   if set.has_size(asked.at_least, asked.at_most).allows(truth) {
-    prove fits(set, example_of_size(set.roster, set.sizes(), size))
+    prove fits(set, witness_of_size(set.roster, set.sizes(), size))
   }
 }
 
@@ -217,7 +221,7 @@ spec fn can_produce(
 pub proof fn union_is_narrowest(a: PartialSet<Int>, b: PartialSet<Int>) {
   claim is_narrowest(a.union(b), a, b, (x, y) => x.union(y))
 
-  overlaps.union_sizes_are_reached(a.overlap(b), a.roster, a.sizes(), b.roster, b.sizes())
+  union_sizes_are_reached(a.overlap(b), a.roster, a.sizes(), b.roster, b.sizes())
   prove every item: Int, truth: Bool {
     if a.union(b).has(item).allows(truth) {
       can_produce(a, b, (x, y) => x.union(y).has(item) == truth)
@@ -231,7 +235,7 @@ pub proof fn union_is_narrowest(a: PartialSet<Int>, b: PartialSet<Int>) {
 pub proof fn intersection_is_narrowest(a: PartialSet<Int>, b: PartialSet<Int>) {
   claim is_narrowest(a.intersection(b), a, b, (x, y) => x.intersection(y))
 
-  overlaps.intersection_sizes_are_reached(a.overlap(b), a.roster, a.sizes(), b.roster, b.sizes())
+  intersection_sizes_are_reached(a.overlap(b), a.roster, a.sizes(), b.roster, b.sizes())
   prove every item: Int, truth: Bool {
     if a.intersection(b).has(item).allows(truth) {
       can_produce(a, b, (x, y) => x.intersection(y).has(item) == truth)
@@ -245,7 +249,7 @@ pub proof fn intersection_is_narrowest(a: PartialSet<Int>, b: PartialSet<Int>) {
 pub proof fn difference_is_narrowest(a: PartialSet<Int>, b: PartialSet<Int>) {
   claim is_narrowest(a.difference(b), a, b, (x, y) => x.difference(y))
 
-  overlaps.difference_sizes_are_reached(a.overlap(b), a.roster, a.sizes(), b.roster, b.sizes())
+  difference_sizes_are_reached(a.overlap(b), a.roster, a.sizes(), b.roster, b.sizes())
   prove every item: Int, truth: Bool {
     if a.difference(b).has(item).allows(truth) {
       can_produce(a, b, (x, y) => x.difference(y).has(item) == truth)
@@ -261,7 +265,7 @@ pub proof fn subset_is_exact(a: PartialSet<Int>, b: PartialSet<Int>, truth: Bool
   require a.is_subset_of(b).allows(truth)
   claim can_produce(a, b, (x, y) => y.has_all(x) == truth)
 
-  overlaps.difference_sizes_are_reached(a.overlap(b), a.roster, a.sizes(), b.roster, b.sizes())
+  difference_sizes_are_reached(a.overlap(b), a.roster, a.sizes(), b.roster, b.sizes())
   prove every x: SpecSet<Int>, y: SpecSet<Int> {
     y.has_all(x) == (x.difference(y).size() == 0)
   } by {
@@ -277,7 +281,7 @@ pub proof fn overlap_is_exact(a: PartialSet<Int>, b: PartialSet<Int>, truth: Boo
   require a.overlaps(b).allows(truth)
   claim can_produce(a, b, (x, y) => x.has_any(y) == truth)
 
-  overlaps.intersection_sizes_are_reached(a.overlap(b), a.roster, a.sizes(), b.roster, b.sizes())
+  intersection_sizes_are_reached(a.overlap(b), a.roster, a.sizes(), b.roster, b.sizes())
 }
 
 pub fn sameness(a: PartialSet<Int>, b: PartialSet<Int>) -> Answer {
@@ -300,8 +304,8 @@ proof fn can_differ(a: PartialSet<Int>, b: PartialSet<Int>) {
   claim any x: SpecSet<Int>, y: SpecSet<Int> { fits(a, x) and fits(b, y) and x != y and y != x }
 
   item = doubtful_item(a.roster)
-  y = example_of_size(b.roster, b.sizes(), b.sizes().at_least)
-  x = example_for_item(a.roster, a.sizes(), item, not y.has(item))
+  y = witness_of_size(b.roster, b.sizes(), b.sizes().at_least)
+  x = witness_for_item(a.roster, a.sizes(), item, not y.has(item))
   prove fits(a, x) and fits(b, y) and x != y and y != x
 }
 
@@ -328,7 +332,7 @@ pub fn converted(set: PartialSet<Int>, new_items: Map<Int, Int>) -> PartialSet<I
   claim result.told_limits().at_least <= set.told_limits().at_least
   claim if set.is_told_open() {
     result.told_limits().at_least == min(set.told_limits().at_least, max(result.roster.in_count, 1))
-  } else if result.roster.sizes().at_most == set.roster.sizes().at_most {
+  } else if result.roster.reply_sizes().at_most == set.roster.reply_sizes().at_most {
     result.told_limits().at_least == set.told_limits().at_least
   }
 
@@ -351,7 +355,7 @@ pub fn converted(set: PartialSet<Int>, new_items: Map<Int, Int>) -> PartialSet<I
   after = set.convert(item => look_up(new_items, item))
   prove every new_item: Int { after.lists(new_item) == gathered.listed.has(new_item) }
   proof needed_items_are_not_out(set, new_items)
-  spec are_all_forced = after.roster.sizes().at_most == after.told_limits().at_least
+  spec are_all_forced = after.roster.reply_sizes().at_most == after.told_limits().at_least
   prove if are_all_forced {
     gathered.maybe_count == 0 or gathered.forced_by(after.told_limits()) == :yes
   }
@@ -419,7 +423,7 @@ spec fn has_converted_replies(
   before: PartialSet<Int>,
   new_items: Map<Int, Int>,
 ) -> Bool {
-  are_all_forced = after.roster.sizes().at_most == after.told_limits().at_least
+  are_all_forced = after.roster.reply_sizes().at_most == after.told_limits().at_least
   every new_item: Int {
     is_told_in = is_needed(before, new_items, new_item) and not are_all_forced
     after.reply(new_item)

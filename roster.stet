@@ -17,10 +17,11 @@ pub type Roster<T: Key + Copy + Owned> {
 }
   claim @in_count == @listed.values().count(reply => reply == :yes)
   claim @maybe_count == @listed.values().count(reply => reply == :unknown)
+  // Forcing in every unlisted item would make the set endless.
   claim not (@is_told_open and @forced == :yes)
 
-pub fn Roster.new(is_open: Bool) -> Roster<T> {
-  Roster { listed: Map(), is_told_open: is_open, in_count: 0, maybe_count: 0, forced: :unknown }
+pub fn Roster.new(is_told_open: Bool) -> Roster<T> {
+  Roster { listed: Map(), is_told_open, in_count: 0, maybe_count: 0, forced: :unknown }
 }
 
 pub fn Roster.reply(self, item: T) -> Answer {
@@ -76,13 +77,16 @@ pub fn Roster.items_forced(self, wanted: Answer) -> List<T> {
   @listed.filter_map((item, reply) => if reply == :unknown { item } else { none })
 }
 
-// The sizes from leaving every maybe out to letting them all in.
-pub fn Roster.sizes(self) -> Limits { sizes_of(@in_count, @maybe_count, @is_told_open) }
+// The sizes that the replies alone can make, from leaving every maybe out to letting them all in.
+// Unlike `PartialSet.sizes`, these ignore the limits.
+pub fn Roster.reply_sizes(self) -> Limits { sizes_of(@in_count, @maybe_count, @is_told_open) }
 
-pub fn Roster.sizes_if_closed(self) -> Limits { sizes_of(@in_count, @maybe_count, is_open: false) }
+pub fn Roster.reply_sizes_if_closed(self) -> Limits {
+  sizes_of(@in_count, @maybe_count, is_told_open: false)
+}
 
 // The sizes if these replies were recorded. It only visits the changes.
-pub fn Roster.sizes_after(self, changes: Map<T, Answer>) -> Limits {
+pub fn Roster.reply_sizes_after(self, changes: Map<T, Answer>) -> Limits {
   proof gains_add_up(self, changes, listed_after(self, changes))
   sizes_of(
     add_count(@in_count, @gain(changes, :yes)),
@@ -97,10 +101,10 @@ fn Roster.gain(self, changes: Map<T, Answer>, wanted: Answer) -> Int {
     - changes.count((item, _) => @listed.get(item) == wanted)
 }
 
-fn sizes_of(in_count: Size, maybe_count: Size, is_open: Bool) -> Limits {
+fn sizes_of(in_count: Size, maybe_count: Size, is_told_open: Bool) -> Limits {
   proved require in_count + maybe_count <= Size.largest()
 
-  at_most: Size? = if is_open { none } else { add_count(in_count, maybe_count) }
+  at_most: Size? = if is_told_open { none } else { add_count(in_count, maybe_count) }
   Limits { at_least: in_count, at_most }
 }
 
@@ -110,7 +114,7 @@ pub fn Roster.forced_by(self, limits: Limits) -> Answer {
     :unknown
   } else if limits.at_most == @in_count {
     :no
-  } else if @sizes().at_most == limits.at_least {
+  } else if @reply_sizes().at_most == limits.at_least {
     :yes
   } else {
     :unknown
@@ -177,7 +181,7 @@ pub fn Roster.record_all(edit self, changes: Map<T, Answer>) {
     @listed.get(item) == (changes.get(item) else (old @listed).get(item))
   }
 
-  claim @sizes() == (old self).sizes_after(changes) by {
+  claim @reply_sizes() == (old self).reply_sizes_after(changes) by {
     gains_add_up(old self, changes, @listed.keys())
     count_by_keys(@listed, @listed.keys(), :yes)
     count_by_keys(@listed, @listed.keys(), :unknown)
@@ -212,7 +216,8 @@ pub fn Roster.add_unlisted(edit self, items: [T], reply: Answer) {
 
 pub fn Roster.close(edit self) { @is_told_open = false }
 
-// Unlisted items could now make up the number, so nothing stays forced in.
+// Unlisted items could now make up the number, so nothing stays forced in. The caller's `settle`
+// would see to that too, but Roster's last claim has to hold as soon as this returns.
 pub fn Roster.reopen(edit self) {
   @is_told_open = true
   if @forced == :yes { @forced = :unknown }
@@ -228,13 +233,13 @@ pub fn Roster.listed_with(self, other: Roster<T>) -> List<T> {
   @listed.keys() + other.listed.keys().filter(item => not @listed.has(item))
 }
 
-fn Roster.of(items: [T], is_open: Bool, reply_for: pure fn(T) -> Answer) -> Roster<T> {
-  claim result.is_told_open == is_open and result.forced == :unknown
+fn Roster.of(items: [T], is_told_open: Bool, reply_for: pure fn(T) -> Answer) -> Roster<T> {
+  claim result.is_told_open == is_told_open and result.forced == :unknown
   claim every item: T {
     result.listed.get(item) == if items.has(item) { reply_for(item) } else { none }
   }
 
-  var roster = Roster<T>.new(is_open)
+  var roster = Roster<T>.new(is_told_open)
   for item in items { roster.record(item, reply_for(item)) }
 
   roster

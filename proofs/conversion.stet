@@ -132,15 +132,15 @@ proof fn can_do_without(set: PartialSet<Int>, new_items: Map<Int, Int>, new_item
     pigeonhole(picks.keys(), item => item, told(set.roster, :unknown))
   }
 
-  example = joined(SpecSet.of(told(set.roster, :yes)), picks)
-  prove fits(set, example) and does_without(example, set, new_items, new_item)
+  witness = joined(SpecSet.of(told(set.roster, :yes)), picks)
+  prove fits(set, witness) and does_without(witness, set, new_items, new_item)
 }
 
 proof fn one_is_needed_only_if_all_are(set: PartialSet<Int>, new_items: Map<Int, Int>) {
   require stay_apart(set.roster, new_items)
   claim every item: Int {
     if set.reply(item) == :unknown and is_needed(set, new_items, look_up(new_items, item)) {
-      set.roster.sizes().at_most == set.told_limits().at_least
+      set.roster.reply_sizes().at_most == set.told_limits().at_least
     }
   } by {
     others = other_maybes(set.roster, new_items, look_up(new_items, item))
@@ -167,7 +167,7 @@ proof fn candidates_are_kept(before: Roster<Int>, after: Roster<Int>, new_items:
     (after.reply(new_item) == :no) == (shared_reply(before, new_items, new_item) == :no)
   }
 
-  claim after.sizes().at_most == before.sizes().at_most
+  claim after.reply_sizes().at_most == before.reply_sizes().at_most
 
   pigeonhole(candidates_of(before), item => look_up(new_items, item), candidates_of(after))
   pigeonhole(

@@ -3,9 +3,9 @@ part of roster
 // A set that fits the replies has one of the roster's sizes, and at either end there's only one.
 pub proof fn size_is_bounded<T: Key + Copy + Owned>(roster: Roster<T>, members: Set<T>) {
   require roster.replies_allow(members)
-  claim roster.sizes().has(members.size)
+  claim roster.reply_sizes().has(members.size)
   claim if members.all(item => roster.listed.has(item)) {
-    roster.sizes_if_closed().has(members.size)
+    roster.reply_sizes_if_closed().has(members.size)
   }
 
   claim if members.size == roster.in_count {
@@ -137,7 +137,7 @@ pub proof fn size_after_is_bounded<T: Key + Copy + Owned>(
     (changes.get(item) else roster.reply(item)).allows(members.has(item))
   }
 
-  claim roster.sizes_after(changes).has(members.size)
+  claim roster.reply_sizes_after(changes).has(members.size)
 
   items = listed_after(roster, changes)
   gains_add_up(roster, changes, items)

@@ -1,8 +1,8 @@
-// Builds sets that fit a roster, to show that such sets exist. Only proofs use this. They're
-// SpecSets, since a size limit can be far more than a real Set holds.
+// Builds *witnesses*: sets that fit a roster, and so show that such sets exist. Only proofs use
+// this. They're SpecSets, since a size limit can be far more than a real Set holds.
 
-import ./limits { Limits }
-import ./roster { Roster, counts_over, size_is_count }
+import ../limits { Limits }
+import ../roster { Roster, counts_over, size_is_count }
 
 // The same as `Roster.allows`, for a set of any size.
 pub spec fn agrees(roster: Roster<Int>, members: SpecSet<Int>) -> Bool {
@@ -75,7 +75,7 @@ pub spec fn certain_members(roster: Roster<Int>) -> SpecSet<Int> {
 const plenty = 1 << 57
 
 // All of a closed roster's doubtful items, or plenty of an open one's.
-spec fn doubtful_items(roster: Roster<Int>) -> SpecSet<Int> {
+spec fn doubtful_pool(roster: Roster<Int>) -> SpecSet<Int> {
   opaque
 
   claim result.size() == if roster.is_open() { plenty } else { Int(roster.possible_count()) }
@@ -95,20 +95,20 @@ pub spec fn doubtful_item(roster: Roster<Int>) -> Int {
   require roster.has_doubts()
   claim Int.min_value() <= result <= Int.max_value() and roster.has(result) == :unknown
 
-  doubtful_items(roster).keys()[0]
+  doubtful_pool(roster).keys()[0]
 }
 
-pub spec fn example_of_size(roster: Roster<Int>, limits: Limits, size: Int) -> SpecSet<Int> {
+pub spec fn witness_of_size(roster: Roster<Int>, limits: Limits, size: Int) -> SpecSet<Int> {
   opaque
 
   require roster.is_settled(limits), limits.spans(size), size <= plenty
   claim agrees(roster, result) and result.size() == size
 
-  joined(certain_members(roster), some_of(doubtful_items(roster), size - roster.certain_count()))
+  joined(certain_members(roster), some_of(doubtful_pool(roster), size - roster.certain_count()))
 }
 
 // A set that has the item, or one that doesn't, wherever the roster leaves room for that.
-pub spec fn example_for_item(
+pub spec fn witness_for_item(
   roster: Roster<Int>,
   limits: Limits,
   item: Int,
@@ -119,8 +119,8 @@ pub spec fn example_for_item(
   require roster.is_settled(limits), roster.has(item).allows(is_member)
   claim agrees(roster, result) and limits.spans(result.size()) and result.has(item) == is_member
 
-  if roster.has(item) != :unknown { return example_of_size(roster, limits, limits.at_least) }
+  if roster.has(item) != :unknown { return witness_of_size(roster, limits, limits.at_least) }
   start = if is_member { certain_members(roster).with_key(item) } else { certain_members(roster) }
-  others = doubtful_items(roster).without(item)
+  others = doubtful_pool(roster).without(item)
   joined(start, some_of(others, max(limits.at_least - start.size(), 0)))
 }
