@@ -5,7 +5,8 @@ part proofs/gather
 
 import ./answer { Answer }
 import ./limits { Limits }
-import ./roster { Roster, add_count, size_is_count }
+import ./proofs/counting { size_is_count }
+import ./roster { Roster, add_count }
 
 // An item is in if any of its replies is. In an open set, an unlisted item may convert to it too,
 // so it starts as a maybe and is never told out.

@@ -7,11 +7,12 @@
 part proofs/overlap_reached, proofs/overlap_settled, proofs/overlap_sound
 
 import ./answer { Answer }
+import ./limits { Limits }
+import ./proofs/counting { size_is_count }
 import ./proofs/witnesses {
   agrees, certain_members, joined, meets, some_of, strangers, without_all,
 }
-import ./limits { Limits }
-import ./roster { Roster, counts_over, size_is_count }
+import ./roster { Roster, counts_over }
 
 // Stands for infinity: the number of unlisted items, or the picks of a set with no upper limit. It
 // stays above every Size when a few are taken from it, and a few of it add up without overflow.

@@ -10,7 +10,8 @@ import ./overlap {
   difference_sizes_are_reached, intersection_sizes_are_reached, union_sizes_are_reached,
 }
 import ./partset { Answer, Limits, PartialSet }
-import ./roster { Roster, counts_over, size_is_bounded, size_is_count, sizes_only_narrow }
+import ./proofs/counting { size_is_count }
+import ./roster { Roster, counts_over, size_is_bounded, sizes_only_narrow }
 
 // A yes or a no holds of every set that's allowed.
 pub proof fn size_answers_are_never_wrong(set: PartialSet<Int>, members: Set<Int>) {

@@ -4,6 +4,7 @@ part proofs/roster
 
 import ./answer { Answer }
 import ./limits { Limits }
+import ./proofs/counting { count_is_no_more, size_is_count }
 
 // A *reply* is what the roster was told about an item: in (:yes), out (:no) or maybe (:unknown).
 // Limits treat every maybe alike, so what they force is kept once, and no reply is overwritten.

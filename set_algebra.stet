@@ -1,6 +1,6 @@
 // What union, intersection and difference mean for fully known sets. Only claims use this.
 
-import ./roster { size_is_count }
+import ./proofs/counting { size_is_count }
 
 pub spec fn is_union<T: Key + Copy + Owned>(z: Set<T>, x: Set<T>, y: Set<T>) -> Bool {
   every item: T { z.has(item) == (x.has(item) or y.has(item)) }

@@ -105,19 +105,7 @@ proof fn certain_counts_add_up(overlap: Overlap, left: Roster<Int>, right: Roste
   items = left.listed_with(right)
   counts_over(left, items)
   counts_over(right, items)
-  split_certain(items, left, right)
-}
-
-proof fn split_certain(items: [Int], left: Roster<Int>, right: Roster<Int>) {
-  spec both = pair_count(items, left, right, :yes, :yes)
-  claim items.count(item => left.has(item) == :yes)
-    == both
-      + pair_count(items, left, right, :yes, :no)
-      + pair_count(items, left, right, :yes, :unknown)
-  claim items.count(item => right.has(item) == :yes)
-    == both
-      + pair_count(items, left, right, :no, :yes)
-      + pair_count(items, left, right, :unknown, :yes)
+  split_by_other(items, left, right, :yes)
 }
 
 // Whether these are the overlap's operands.

@@ -16,18 +16,6 @@ spec fn Side.has_choice(self, both_doubtful: Int) -> Bool {
     and (doubtful == 0 or @most_picks > 0 and @fewest_picks < doubtful)
 }
 
-proof fn split_by_other<T: Key + Copy + Owned>(items: [T], left: Roster<T>, right: Roster<T>) {
-  spec shared = pair_count(items, left, right, :unknown, :unknown)
-  claim items.count(item => left.has(item) == :unknown)
-    == shared
-      + pair_count(items, left, right, :unknown, :yes)
-      + pair_count(items, left, right, :unknown, :no)
-  claim items.count(item => right.has(item) == :unknown)
-    == shared
-      + pair_count(items, left, right, :yes, :unknown)
-      + pair_count(items, left, right, :no, :unknown)
-}
-
 pub spec fn Overlap.has_choices(self) -> Bool {
   opaque
 
@@ -50,7 +38,7 @@ pub proof fn settled_sides_have_choices<T: Key + Copy + Owned>(
   items = left.listed_with(right)
   counts_over(left, items)
   counts_over(right, items)
-  split_by_other(items, left, right)
+  split_by_other(items, left, right, :unknown)
 }
 
 pub proof fn union_is_settled<T: Key + Copy + Owned>(

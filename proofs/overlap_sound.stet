@@ -13,7 +13,24 @@ spec fn pair_count<T: Key + Copy + Owned>(
   items.count(item => left.has(item) == a and right.has(item) == b)
 }
 
-// The same over all items, listed or not.
+// The items that have an answer on one side can be counted by their answers on the other.
+proof fn split_by_other<T: Key + Copy + Owned>(
+  items: [T],
+  left: Roster<T>,
+  right: Roster<T>,
+  answer: Answer,
+) {
+  claim items.count(item => left.has(item) == answer)
+    == pair_count(items, left, right, answer, :yes)
+      + pair_count(items, left, right, answer, :no)
+      + pair_count(items, left, right, answer, :unknown)
+  claim items.count(item => right.has(item) == answer)
+    == pair_count(items, left, right, :yes, answer)
+      + pair_count(items, left, right, :no, answer)
+      + pair_count(items, left, right, :unknown, answer)
+}
+
+// How many of all the items, listed or not, have this pair of answers.
 spec fn supply<T: Key + Copy + Owned>(
   left: Roster<T>,
   right: Roster<T>,
@@ -165,6 +182,7 @@ pub proof fn sizes_are_sound<T: Key + Copy + Owned>(
   supply_suffices(left, right, extra, :unknown, :yes)
   supply_suffices(left, right, extra, :unknown, :no)
   supply_suffices(left, right, extra, :unknown, :unknown)
+  split_by_other(items, left, right, :yes)
   picks_add_up(items, left, right, x)
   picks_add_up(items, right, left, y)
   picks_match(items, left, right, x, y)
@@ -190,10 +208,6 @@ proof fn picks_add_up<T: Key + Copy + Owned>(
   spec picks = picks_of(items, own, other, members)
   claim items.count(item => members.has(item))
     == items.count(item => own.has(item) == :yes) + picks.total()
-  claim items.count(item => own.has(item) == :yes)
-    == pair_count(items, own, other, :yes, :yes)
-      + pair_count(items, own, other, :yes, :no)
-      + pair_count(items, own, other, :yes, :unknown)
   claim 0 <= picks.alone <= pair_count(items, own, other, :unknown, :no)
   claim 0 <= picks.covered <= pair_count(items, own, other, :unknown, :yes)
   claim every a: Answer, b: Answer {

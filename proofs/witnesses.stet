@@ -2,7 +2,7 @@
 // this. They're SpecSets, since a size limit can be far more than a real Set holds.
 
 import ../limits { Limits }
-import ../roster { Roster, counts_over, size_is_count }
+import ../roster { Roster }
 
 // The same as `Roster.allows`, for a set of any size.
 pub spec fn agrees(roster: Roster<Int>, members: SpecSet<Int>) -> Bool {
