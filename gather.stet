@@ -6,7 +6,7 @@ part proofs/gather
 import ./answer { Answer }
 import ./limits { Limits }
 import ./proofs/counting { size_is_count }
-import ./roster { Roster, add_count }
+import ./roster { Roster, add_count, items_with_reply }
 
 // An item is in if any of its replies is. In an open set, an unlisted item may convert to it too,
 // so it starts as a maybe and is never told out.
@@ -130,7 +130,7 @@ fn fewest_maybes<T: Key + Copy + Owned>(
   spec doubtful = group_members(replies, roster)
   spare = replies.count(((_, reply)) => reply != :no) - at_least
   fewest = fewest_groups_left(groups.values(), spare)
-  proof size_is_count(groups.keys(), told(roster, :unknown), _ => true)
+  proof size_is_count(groups.keys(), items_with_reply(roster.listed, :unknown), _ => true)
   prove doubtful.size + replies.count(((_, reply)) => reply == :yes) <= candidates
   prove every members: Set<T> {
     if can_come_from(members, replies, roster, at_least) {

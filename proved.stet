@@ -5,13 +5,15 @@ part proofs/conversion
 import ./proofs/witnesses {
   doubtful_item, witness_for_item, witness_of_size, joined, some_of, strangers,
 }
-import ./gather { can_come_from, count_others, gathered_roster, told }
+import ./gather { can_come_from, count_others, gathered_roster }
 import ./overlap {
   difference_sizes_are_reached, intersection_sizes_are_reached, union_sizes_are_reached,
 }
 import ./partset { Answer, Limits, PartialSet }
 import ./proofs/counting { size_is_count }
-import ./roster { Roster, counts_over, size_is_bounded, sizes_only_narrow }
+import ./roster {
+  Roster, candidates_of, counts_over, items_with_reply, size_is_bounded, sizes_only_narrow,
+}
 
 // A yes or a no holds of every set that's allowed.
 pub proof fn size_answers_are_never_wrong(set: PartialSet<Int>, members: Set<Int>) {
@@ -364,7 +366,7 @@ pub fn converted(set: PartialSet<Int>, new_items: Map<Int, Int>) -> PartialSet<I
   prove every new_item: Int {
     if gathered.listed.get(new_item) == :unknown { gathered.maybe_count > 0 }
   } by {
-    prove told(gathered, :unknown).has(new_item)
+    prove items_with_reply(gathered.listed, :unknown).has(new_item)
   }
 
   prove every new_item: Int {
@@ -446,7 +448,7 @@ spec fn is_needed(set: PartialSet<Int>, new_items: Map<Int, Int>, new_item: Int)
 
 // What the items that are told in convert to.
 spec fn converted_ins(roster: Roster<Int>, new_items: Map<Int, Int>) -> SpecSet<Int> {
-  SpecSet.of(told(roster, :yes).map(item => look_up(new_items, item)))
+  SpecSet.of(items_with_reply(roster.listed, :yes).map(item => look_up(new_items, item)))
 }
 
 // A conversion leaves nothing in doubt that must be in: unless a new item is certain, some set does

@@ -14,7 +14,11 @@ proof fn ins_are_gathered(before: Roster<Int>, after: Roster<Int>, new_items: Ma
   require has_shared_replies(after, before, new_items)
   claim converted_ins(before, new_items).size() == after.in_count
 
-  size_is_count(converted_ins(before, new_items).keys(), told(after, :yes), _ => true)
+  size_is_count(
+    converted_ins(before, new_items).keys(),
+    items_with_reply(after.listed, :yes),
+    _ => true,
+  )
 }
 
 proof fn image_fits_replies(
@@ -41,9 +45,9 @@ proof fn seats_are_kept(
   require before.replies_allow(x), is_image(z, x, new_items)
   claim z.size - after.in_count <= x.size - before.in_count
 
-  size_is_count(told(before, :yes), x.keys(), item => before.reply(item) == :yes)
+  size_is_count(items_with_reply(before.listed, :yes), x.keys(), item => before.reply(item) == :yes)
   others = x.keys().filter(item => before.reply(item) != :yes).map(item => look_up(new_items, item))
-  pigeonhole(z.keys(), item => item, told(after, :yes) + others)
+  pigeonhole(z.keys(), item => item, items_with_reply(after.listed, :yes) + others)
 }
 
 // Each member of a closed set has a reply that isn't out.
@@ -106,7 +110,7 @@ proof fn needed_items_are_not_out(set: PartialSet<Int>, new_items: Map<Int, Int>
   } by {
     if shared_reply(set.roster, new_items, new_item) == :no {
       pigeonhole(
-        told(set.roster, :unknown),
+        items_with_reply(set.roster.listed, :unknown),
         item => item,
         other_maybes(set.roster, new_items, new_item).keys(),
       )
@@ -129,10 +133,10 @@ proof fn can_do_without(set: PartialSet<Int>, new_items: Map<Int, Int>, new_item
 
   picks = some_of(pool, missing)
   if set.roster.forced == :yes {
-    pigeonhole(picks.keys(), item => item, told(set.roster, :unknown))
+    pigeonhole(picks.keys(), item => item, items_with_reply(set.roster.listed, :unknown))
   }
 
-  witness = joined(SpecSet.of(told(set.roster, :yes)), picks)
+  witness = joined(SpecSet.of(items_with_reply(set.roster.listed, :yes)), picks)
   prove fits(set, witness) and does_without(witness, set, new_items, new_item)
 }
 
@@ -144,21 +148,8 @@ proof fn one_is_needed_only_if_all_are(set: PartialSet<Int>, new_items: Map<Int,
     }
   } by {
     others = other_maybes(set.roster, new_items, look_up(new_items, item))
-    pigeonhole(told(set.roster, :unknown), each => each, others.keys() + [item])
+    pigeonhole(items_with_reply(set.roster.listed, :unknown), each => each, others.keys() + [item])
   }
-}
-
-// The listed items that aren't told out.
-spec fn candidates_of(roster: Roster<Int>) -> [Int] {
-  opaque
-
-  claim result.size == roster.in_count + roster.maybe_count and result.all_distinct(item => item)
-  claim every item in result { Int.min_value() <= item <= Int.max_value() }
-  claim every item: Int {
-    result.has(item) == (roster.listed.has(item) and roster.reply(item) != :no)
-  }
-
-  roster.listed.entry_list().filter(entry => entry.value != :no).map(entry => entry.key)
 }
 
 proof fn candidates_are_kept(before: Roster<Int>, after: Roster<Int>, new_items: Map<Int, Int>) {
@@ -185,12 +176,16 @@ proof fn count_is_kept(
 ) {
   require has_shared_replies(after, before, new_items), stay_apart(before, new_items)
   require not before.is_told_open, not after.is_told_open, reply != :no
-  claim told(after, reply).size == told(before, reply).size
+  claim items_with_reply(after.listed, reply).size == items_with_reply(before.listed, reply).size
 
-  pigeonhole(told(before, reply), item => look_up(new_items, item), told(after, reply))
   pigeonhole(
-    told(after, reply),
+    items_with_reply(before.listed, reply),
+    item => look_up(new_items, item),
+    items_with_reply(after.listed, reply),
+  )
+  pigeonhole(
+    items_with_reply(after.listed, reply),
     item => item,
-    told(before, reply).map(item => look_up(new_items, item)),
+    items_with_reply(before.listed, reply).map(item => look_up(new_items, item)),
   )
 }

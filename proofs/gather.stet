@@ -1,17 +1,5 @@
 part of gather
 
-// The listed items that have this reply.
-pub spec fn told<T: Key + Copy + Owned>(roster: Roster<T>, reply: Answer) -> [T] {
-  opaque
-
-  require reply != :no
-  claim result.size == if reply == :yes { roster.in_count } else { roster.maybe_count }
-  claim result.all_distinct(item => item)
-  claim every item: T { result.has(item) == (roster.listed.get(item) == reply) }
-
-  roster.listed.entry_list().filter(entry => entry.value == reply).map(entry => entry.key)
-}
-
 // Each certain item of the roster comes from one or more old ones.
 proof fn certain_items_gather<T: Key + Copy + Owned>(replies: [(T, Answer)], roster: Roster<T>) {
   require is_gathered(roster, replies)
@@ -20,7 +8,7 @@ proof fn certain_items_gather<T: Key + Copy + Owned>(replies: [(T, Answer)], ros
   claim min(in_count, 1) <= roster.in_count <= in_count
 
   certain = replies.filter(((_, reply)) => reply == :yes).map(((item, _)) => item)
-  pigeonhole(told(roster, :yes), item => item, certain)
+  pigeonhole(items_with_reply(roster.listed, :yes), item => item, certain)
 }
 
 // Whether the counts say how often each item occurs, and so are positive and add up to them all.
@@ -126,9 +114,12 @@ proof fn groups_left_are_members<T: Key + Copy + Owned>(
 
   left = groups.entry_list().filter(group => members.has(group.key)).map(group => group.key)
   prove left.all_distinct(item => item)
-  prove every item in left { members.has(item) and not told(roster, :yes).has(item) }
-  prove (told(roster, :yes) + left).all_distinct(item => item)
-  pigeonhole(told(roster, :yes) + left, item => item, members.keys())
+  prove every item in left {
+    members.has(item) and not items_with_reply(roster.listed, :yes).has(item)
+  }
+
+  prove (items_with_reply(roster.listed, :yes) + left).all_distinct(item => item)
+  pigeonhole(items_with_reply(roster.listed, :yes) + left, item => item, members.keys())
 }
 
 // Each group that's larger than `spare` still has a member after that many are left out.

@@ -1,5 +1,31 @@
 part of roster
 
+// The items that have this reply, in a roster's `listed` or in a Map of changes.
+pub spec fn items_with_reply<T: Key + Copy + Owned>(
+  replies: Map<T, Answer>,
+  wanted: Answer,
+) -> [T] {
+  opaque
+
+  claim result.size == replies.values().count(reply => reply == wanted)
+  claim result.all_distinct(item => item)
+  claim every item: T { result.has(item) == (replies.get(item) == wanted) }
+
+  replies.entry_list().filter(entry => entry.value == wanted).map(entry => entry.key)
+}
+
+// The listed items that aren't told out.
+pub spec fn candidates_of<T: Key + Copy + Owned>(roster: Roster<T>) -> [T] {
+  opaque
+
+  claim result.size == roster.in_count + roster.maybe_count and result.all_distinct(item => item)
+  claim every item: T {
+    result.has(item) == (roster.listed.has(item) and roster.reply(item) != :no)
+  }
+
+  items_with_reply(roster.listed, :yes) + items_with_reply(roster.listed, :unknown)
+}
+
 // A set that fits the replies has one of the roster's sizes, and at either end there's only one.
 pub proof fn size_is_bounded<T: Key + Copy + Owned>(roster: Roster<T>, members: Set<T>) {
   require roster.replies_allow(members)
@@ -16,18 +42,9 @@ pub proof fn size_is_bounded<T: Key + Copy + Owned>(roster: Roster<T>, members: 
     every item: T { members.has(item) == (roster.reply(item) != :no) }
   }
 
-  entries = roster.listed.entry_list()
-  certain = entries.filter(entry => entry.value == :yes)
-  prove certain.size == roster.in_count
-  pigeonhole(certain, entry => entry.key, members.keys())
+  pigeonhole(items_with_reply(roster.listed, :yes), item => item, members.keys())
   if members.all(item => roster.listed.has(item)) {
-    candidates = entries.filter(entry => entry.value != :no).map(entry => entry.key)
-    prove candidates.size == roster.in_count + roster.maybe_count
-    prove every item: T {
-      candidates.has(item) == (roster.listed.has(item) and roster.reply(item) != :no)
-    }
-
-    pigeonhole(members.keys(), item => item, candidates)
+    pigeonhole(members.keys(), item => item, candidates_of(roster))
   }
 }
 
@@ -54,8 +71,7 @@ proof fn count_by_keys<T: Key + Copy + Owned>(replies: Map<T, Answer>, items: [T
   claim replies.values().count(reply => reply == wanted)
     == items.count(item => replies.get(item) == wanted)
 
-  keys = replies.entry_list().filter(entry => entry.value == wanted).map(entry => entry.key)
-  size_is_count(keys, items, item => replies.get(item) == wanted)
+  size_is_count(items_with_reply(replies, wanted), items, item => replies.get(item) == wanted)
 }
 
 spec fn listed_after<T: Key + Copy + Owned>(roster: Roster<T>, changes: Map<T, Answer>) -> [T] {
