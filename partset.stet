@@ -1,9 +1,13 @@
 // Sets that are only partly known: some members are certain, some are possible, and the size has
 // limits. Questions about them are answered yes, no or unknown.
+//
+// Each call claims what it promises by itself. proved.stet has the laws that relate several calls.
 
 pub module
 
 must only panic explicitly
+
+part proofs/partset
 
 import ./answer as answers
 import ./gather { gathered_groups, gathered_limits, gathered_roster, tell_needed_in }
@@ -35,8 +39,6 @@ pub PartialSet<T> is Equal {
       and @roster.has_same_listed_answers(other.roster)
   }
 }
-
-const no_limits = Limits { at_least: 0, at_most: none }
 
 // Why no set fits what has been said. It holds no item, since a caller's function couldn't then
 // pass on the contradictions of two item types. `disputed_with` finds the items.
@@ -136,10 +138,6 @@ pub fn PartialSet.excluded(self) -> List<T> { @roster.items_with(:no) }
 // sets whether or not it lists a possible item, but `close` keeps the item only if it does.
 pub fn PartialSet.lists(self, item: T) -> Bool { @roster.listed.has(item) }
 
-spec fn PartialSet.lists_items_of(self, a: PartialSet<T>, b: PartialSet<T>) -> Bool {
-  every item: T { @lists(item) == (a.lists(item) or b.lists(item)) }
-}
-
 // Whether the set may have items that nobody has listed.
 pub fn PartialSet.is_open(self) -> Bool { @roster.is_open() }
 
@@ -218,12 +216,6 @@ pub fn PartialSet.is_same_as(self, other: PartialSet<T>) -> Answer {
   if @is_fully_known() and other.is_fully_known() { :yes } else { :unknown }
 }
 
-// Whether a size, which could be any of `sizes`, is within these limits.
-fn is_within(sizes: Limits, at_least: Size, at_most: Size?) -> Answer {
-  common = sizes.intersection(Limits { at_least, at_most })
-  if common.is_empty() { :no } else if common == sizes { :yes } else { :unknown }
-}
-
 // The result of each of these three is the narrowest description that allows every set that the
 // operands could produce. The operands are taken to be independent of each other.
 
@@ -298,71 +290,6 @@ pub fn PartialSet.union_of(sets: [PartialSet<T>]) -> PartialSet<T> {
 
   // allow(deep-input): each call has half as many sets, so there are fewer than 60 levels.
   PartialSet.union_of(sets[..half]).union(PartialSet.union_of(sets[half..]))
-}
-
-// Whether each description allows the set in the same place.
-spec fn each_allows<T: Key + Copy + Owned>(sets: [PartialSet<T>], xs: [Set<T>]) -> Bool {
-  xs.size == sets.size and every at, set in sets { set.allows(xs[at]) }
-}
-
-// Cutting the lists in two gives two smaller cases. For a lone set, the first is the empty set.
-proof fn union_splits<T: Key + Copy + Owned>(sets: [PartialSet<T>], xs: [Set<T>], z: Set<T>) {
-  require each_allows(sets, xs), is_union_of(z, xs)
-
-  spec half = sets.size / 2
-  spec x = members_in(z, xs[..half])
-  spec y = members_in(z, xs[half..])
-  claim each_allows(sets[..half], xs[..half]) and is_union_of(x, xs[..half])
-  claim each_allows(sets[half..], xs[half..]) and is_union_of(y, xs[half..])
-  claim is_union(z, x, y)
-  claim if sets.size == 1 {
-    x.size == 0 and sets[0].allows(xs[0]) and is_union(z, xs[0], x)
-  }
-}
-
-// Whether nothing is only forced, and the set was told just the limits that its items don't imply.
-spec fn PartialSet.is_told_what_it_knows(self) -> Bool {
-  Limits { at_least, at_most } = @sizes()
-  fewest = @roster.certain_count()
-  is_most_implied =
-    not @is_open() and at_most is some(most) and most == fewest + @roster.possible_count()
-
-  @told_limits().at_least == (if at_least > fewest { at_least } else { 0 })
-    and @told_limits().at_most == (if is_most_implied { none } else { at_most })
-    and @is_told_open() == @is_open()
-    and every item: T { @reply(item) == @has(item) }
-}
-
-// An operation's result is told only those of its size limits that its items don't imply.
-fn result_of<T: Key + Copy + Owned>(take roster: Roster<T>, sizes: Limits) -> PartialSet<T> {
-  proved require roster.forced == :unknown, roster.is_settled(sizes)
-  claim identical(result.roster, old roster) and result.sizes() == sizes
-  claim result.is_told_what_it_knows()
-
-  implied = roster.reply_sizes()
-  limits = Limits {
-    at_least: if sizes.at_least == implied.at_least { 0 } else { sizes.at_least },
-    at_most: if sizes.at_most == implied.at_most { none } else { sizes.at_most },
-  }
-
-  PartialSet { roster, limits }
-}
-
-internal fn PartialSet.overlap(self, other: PartialSet<T>) -> Overlap {
-  claim result.counts(@roster, other.roster)
-  claim result.has_choices() by {
-    settled_sides_have_choices(result, @roster, @sizes(), other.roster, other.sizes())
-  }
-
-  claim every x: Set<T>, y: Set<T> {
-    if @allows(x) and other.allows(y) {
-      result.has_room(x.size, y.size, x.count(item => y.has(item)))
-    }
-  } by {
-    sizes_are_sound(result, @roster, @sizes(), other.roster, other.sizes(), x, y)
-  }
-
-  Overlap.new(@roster, @sizes(), other.roster, other.sizes())
 }
 
 // Describes the set that converting each member would make, and lists the new items in the order of
@@ -561,26 +488,6 @@ pub fn PartialSet.change_replies(edit self, replies: [(T, Answer)]) fails Contra
   @roster.settle(@limits)
 }
 
-spec fn last_reply<T: Key + Copy + Owned>(replies: [(T, Answer)], item: T) -> Answer? {
-  (last_item, reply) = replies.last() else return none
-  if last_item == item { reply } else { last_reply(replies[..replies.size - 1], item) }
-}
-
-// Whether the item is listed with this reply, and all else that was told is as it was.
-spec fn PartialSet.is_told_as_before_but(
-  self,
-  before: PartialSet<T>,
-  item: T,
-  reply: Answer,
-) -> Bool {
-  @told_limits() == before.told_limits()
-    and @is_told_open() == before.is_told_open()
-    and every each: T {
-      @reply(each) == (if each == item { reply } else { before.reply(each) })
-        and @lists(each) == (each == item or before.lists(each))
-    }
-}
-
 // Replaces both limits, so one that's left out is removed.
 pub fn PartialSet.replace_limits(edit self, at_least: Size = 0, at_most: Size? = none)
     fails Contradiction {
@@ -615,6 +522,11 @@ pub fn PartialSet.reopen(edit self) {
   @roster.settle(@limits)
 }
 
+// The rest of this file is the helpers of those calls, and then the terms that their claims use.
+
+const no_limits = Limits { at_least: 0, at_most: none }
+
+// The description that was told these replies and limits, unless no set fits them.
 fn settled<T: Key + Copy + Owned>(take roster: Roster<T>, limits: Limits) -> PartialSet<T> {
   claim if succeeds {
     result.roster.is_told_same_as(old roster) and result.limits == limits
@@ -642,4 +554,85 @@ fn check_fit(sizes: Limits, limits: Limits) fails Contradiction {
   if common.at_most is some(most) and most < common.at_least {
     fail :no_size_fits(common.at_least, most)
   }
+}
+
+// Whether a size, which could be any of `sizes`, is within these limits.
+fn is_within(sizes: Limits, at_least: Size, at_most: Size?) -> Answer {
+  common = sizes.intersection(Limits { at_least, at_most })
+  if common.is_empty() { :no } else if common == sizes { :yes } else { :unknown }
+}
+
+// An operation's result is told only those of its size limits that its items don't imply.
+fn result_of<T: Key + Copy + Owned>(take roster: Roster<T>, sizes: Limits) -> PartialSet<T> {
+  proved require roster.forced == :unknown, roster.is_settled(sizes)
+  claim identical(result.roster, old roster) and result.sizes() == sizes
+  claim result.is_told_what_it_knows()
+
+  implied = roster.reply_sizes()
+  limits = Limits {
+    at_least: if sizes.at_least == implied.at_least { 0 } else { sizes.at_least },
+    at_most: if sizes.at_most == implied.at_most { none } else { sizes.at_most },
+  }
+
+  PartialSet { roster, limits }
+}
+
+internal fn PartialSet.overlap(self, other: PartialSet<T>) -> Overlap {
+  claim result.counts(@roster, other.roster)
+  claim result.has_choices() by {
+    settled_sides_have_choices(result, @roster, @sizes(), other.roster, other.sizes())
+  }
+
+  claim every x: Set<T>, y: Set<T> {
+    if @allows(x) and other.allows(y) {
+      result.has_room(x.size, y.size, x.count(item => y.has(item)))
+    }
+  } by {
+    sizes_are_sound(result, @roster, @sizes(), other.roster, other.sizes(), x, y)
+  }
+
+  Overlap.new(@roster, @sizes(), other.roster, other.sizes())
+}
+
+spec fn PartialSet.lists_items_of(self, a: PartialSet<T>, b: PartialSet<T>) -> Bool {
+  every item: T { @lists(item) == (a.lists(item) or b.lists(item)) }
+}
+
+// Whether nothing is only forced, and the set was told just the limits that its items don't imply.
+spec fn PartialSet.is_told_what_it_knows(self) -> Bool {
+  Limits { at_least, at_most } = @sizes()
+  fewest = @roster.certain_count()
+  is_most_implied =
+    not @is_open() and at_most is some(most) and most == fewest + @roster.possible_count()
+
+  @told_limits().at_least == (if at_least > fewest { at_least } else { 0 })
+    and @told_limits().at_most == (if is_most_implied { none } else { at_most })
+    and @is_told_open() == @is_open()
+    and every item: T { @reply(item) == @has(item) }
+}
+
+// Whether each description allows the set in the same place.
+spec fn each_allows<T: Key + Copy + Owned>(sets: [PartialSet<T>], xs: [Set<T>]) -> Bool {
+  xs.size == sets.size and every at, set in sets { set.allows(xs[at]) }
+}
+
+// The last of these replies that names the item, if any does.
+spec fn last_reply<T: Key + Copy + Owned>(replies: [(T, Answer)], item: T) -> Answer? {
+  (last_item, reply) = replies.last() else return none
+  if last_item == item { reply } else { last_reply(replies[..replies.size - 1], item) }
+}
+
+// Whether the item is listed with this reply, and all else that was told is as it was.
+spec fn PartialSet.is_told_as_before_but(
+  self,
+  before: PartialSet<T>,
+  item: T,
+  reply: Answer,
+) -> Bool {
+  @told_limits() == before.told_limits()
+    and @is_told_open() == before.is_told_open()
+    and every each: T {
+      @reply(each) == (if each == item { reply } else { before.reply(each) })
+        and @lists(each) == (each == item or before.lists(each))
+    }
 }
