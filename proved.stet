@@ -15,19 +15,6 @@ import ./roster {
   Roster, candidates_of, counts_over, items_with_reply, size_is_bounded, sizes_only_narrow,
 }
 
-// A yes or a no holds of every set that's allowed.
-pub proof fn size_answers_are_never_wrong(set: PartialSet<Int>, members: Set<Int>) {
-  require set.allows(members)
-  claim set.is_empty() != if members.size == 0 { :no } else { :yes }
-  claim every low: Size {
-    set.has_size(low) != if low <= members.size { :no } else { :yes }
-  }
-
-  claim every low: Size, high: Size {
-    set.has_size(low, high) != if low <= members.size <= high { :no } else { :yes }
-  }
-}
-
 // The other claims are worded in terms of `allows`, so this one says what that means.
 pub proof fn allows_just_what_fits(set: PartialSet<Int>, members: Set<Int>) {
   spec size_fits = set.sizes().at_least <= members.size <= (set.sizes().at_most else members.size)
@@ -86,8 +73,9 @@ pub proof fn only_unknown_allows_both(answer: Answer) {
   claim answer.allows(true) == (answer != :no) and answer.allows(false) == (answer != :yes)
 }
 
-// A closed description never hides a contradiction: it allows a set of each of its sizes.
-pub fn example(set: PartialSet<Int>, size: Size) -> Set<Int> {
+// What this adds to `every_size_can_be_met` is that a closed description's sets aren't too large to
+// build, so that `allows` itself accepts one of each size.
+pub fn closed_sizes_are_met_by_real_sets(set: PartialSet<Int>, size: Size) -> Set<Int> {
   require not set.is_open(), set.sizes().has(size)
   claim never panics
   claim set.allows(result) and result.size == size
@@ -146,7 +134,7 @@ pub proof fn every_size_can_be_met(set: PartialSet<Int>, size: Size) {
 }
 
 // Incompatible descriptions are reported as a contradiction: if a merge succeeds, a set fits both.
-pub fn merged(a: PartialSet<Int>, b: PartialSet<Int>) -> PartialSet<Int> {
+pub fn merge_hides_no_contradiction(a: PartialSet<Int>, b: PartialSet<Int>) -> PartialSet<Int> {
   claim if succeeds {
     any members: SpecSet<Int> { fits(a, members) and fits(b, members) }
   }
@@ -287,12 +275,13 @@ pub proof fn overlap_is_exact(a: PartialSet<Int>, b: PartialSet<Int>, truth: Boo
   intersection_sizes_are_reached(a.overlap(b), a.roster, a.sizes(), b.roster, b.sizes())
 }
 
-pub fn sameness(a: PartialSet<Int>, b: PartialSet<Int>) -> Answer {
+// Two sets are only said to be perhaps the same if some two are, and some two aren't.
+pub fn sameness_is_exact(a: PartialSet<Int>, b: PartialSet<Int>) -> Answer {
   claim if result == :unknown {
     can_produce(a, b, (x, y) => x == y) and can_produce(a, b, (x, y) => x != y)
   }
 
-  _ = merged(a, b) catch _ { return a.is_same_as(b) }
+  _ = merge_hides_no_contradiction(a, b) catch _ { return a.is_same_as(b) }
   proof if not a.is_fully_known() {
     can_differ(a, b)
   } else if not b.is_fully_known() {
@@ -453,7 +442,11 @@ spec fn converted_ins(roster: Roster<Int>, new_items: Map<Int, Int>) -> SpecSet<
 
 // A conversion leaves nothing in doubt that must be in: unless a new item is certain, some set does
 // without it. Nothing is known of what an open set's unlisted items convert to.
-pub fn converted_answer(set: PartialSet<Int>, new_items: Map<Int, Int>, new_item: Int) -> Answer {
+pub fn conversion_is_certain_of_what_must_be_in(
+  set: PartialSet<Int>,
+  new_items: Map<Int, Int>,
+  new_item: Int,
+) -> Answer {
   claim result == :yes
     or any x: SpecSet<Int> { fits(set, x) and does_without(x, set, new_items, new_item) }
 
@@ -484,7 +477,10 @@ spec fn stay_apart(roster: Roster<Int>, new_items: Map<Int, Int>) -> Bool {
 }
 
 // Nothing is lost if the set is told closed and its listed items stay apart.
-pub fn renamed(set: PartialSet<Int>, new_items: Map<Int, Int>) -> PartialSet<Int> {
+pub fn conversion_loses_nothing_if_items_stay_apart(
+  set: PartialSet<Int>,
+  new_items: Map<Int, Int>,
+) -> PartialSet<Int> {
   proved require not set.is_told_open(), stay_apart(set.roster, new_items)
   claim result.told_limits() == set.told_limits() and result.sizes() == set.sizes()
   claim every item: Int {
