@@ -1,15 +1,5 @@
 part of proved
 
-spec fn has_shared_replies(
-  after: Roster<Int>,
-  before: Roster<Int>,
-  new_items: Map<Int, Int>,
-) -> Bool {
-  every new_item: Int {
-    after.reply(new_item) == shared_reply(before, new_items, new_item)
-  }
-}
-
 proof fn ins_are_gathered(before: Roster<Int>, after: Roster<Int>, new_items: Map<Int, Int>) {
   require has_shared_replies(after, before, new_items)
   claim converted_ins(before, new_items).size() == after.in_count
@@ -78,30 +68,6 @@ proof fn needed_items_are_in_image(
   claim every new_item: Int { z.has(new_item) or not is_needed(set, new_items, new_item) }
 
   if not set.is_told_open() { members_have_replies(set.roster, new_items, x, z) }
-}
-
-// The maybes that convert to anything but this item, which nothing that's told in converts to.
-spec fn other_maybes(roster: Roster<Int>, new_items: Map<Int, Int>, new_item: Int) -> SpecSet<Int> {
-  opaque
-
-  require shared_reply(roster, new_items, new_item) != :yes
-  claim roster.in_count + result.size() == count_listed_others(roster, new_items, new_item)
-  claim every item: Int {
-    result.has(item)
-      == (roster.listed.get(item) == :unknown and look_up(new_items, item) != new_item)
-  }
-
-  entries = roster.listed.entry_list()
-  others = entries
-    .filter(entry => entry.value == :unknown and look_up(new_items, entry.key) != new_item)
-    .map(entry => entry.key)
-  prove every entry in entries {
-    entry.value != :yes or look_up(new_items, entry.key) != new_item
-  }
-
-  prove roster.in_count + others.size == count_listed_others(roster, new_items, new_item)
-  prove others.all_distinct(item => item)
-  SpecSet.of(others)
 }
 
 proof fn needed_items_are_not_out(set: PartialSet<Int>, new_items: Map<Int, Int>) {
