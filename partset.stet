@@ -10,7 +10,7 @@ must only panic explicitly
 part proofs/partset
 
 import ./answer as answers
-import ./gather { gathered_groups, gathered_limits, gathered_roster, tell_needed_in }
+import ./gather { gather_closed, gather_open }
 import ./limits as size_limits
 import ./overlap {
   Overlap, difference_is_settled, intersection_is_settled, settled_sides_have_choices,
@@ -302,17 +302,14 @@ pub fn PartialSet.convert<T: Key + Copy + Owned, U: Key + Copy + Owned>(
 ) -> PartialSet<U> {
   replies = @roster.listed.map((item, reply) => (conversion(item), reply))
   prove replies.count(((_, reply)) => reply == :yes) == @roster.in_count
-  var roster = gathered_roster(replies, @is_told_open())
-  groups = gathered_groups(replies, roster)
-  limits = gathered_limits(replies, roster, groups, @limits)
-
-  // Limits force every maybe in or none, so if only some are needed, those have to be told in.
-  if roster.forced_by(limits) != :yes {
-    tell_needed_in(replies, edit roster, groups, @limits.at_least)
+  var gathered = if @is_told_open() {
+    gather_open(replies, @limits)
+  } else {
+    gather_closed(replies, @limits)
   }
 
-  roster.settle(limits)
-  PartialSet { roster, limits }
+  gathered.roster.settle(gathered.limits)
+  PartialSet { roster: gathered.roster, limits: gathered.limits }
 }
 
 // Pools two descriptions of the same set.

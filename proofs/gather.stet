@@ -3,22 +3,76 @@ part of gather
 // Each certain item of the roster comes from one or more old ones.
 proof fn certain_items_gather<T: Key + Copy + Owned>(replies: [(T, Answer)], roster: Roster<T>) {
   require is_gathered(roster, replies)
-
-  spec in_count = replies.count(((_, reply)) => reply == :yes)
-  claim min(in_count, 1) <= roster.in_count <= in_count
+  claim min(count_ins(replies), 1) <= roster.in_count <= count_ins(replies)
 
   certain = replies.filter(((_, reply)) => reply == :yes).map(((item, _)) => item)
   pigeonhole(items_with_reply(roster.listed, :yes), item => item, certain)
 }
 
-// Whether the counts say how often each item occurs, and so are positive and add up to them all.
-spec fn is_tally<T: Key + Copy + Owned>(counts: Map<T, Int>, items: [T]) -> Bool {
-  counts.values().sum() == items.size
-    and counts.values().all(count => count >= 1)
-    and every item: T {
-      counts.has(item) == items.has(item)
-        and (counts.get(item) else 0) == items.count(each => each == item)
+// Whether the roster is a closed one that was gathered from the replies, and these are its groups.
+spec fn are_groups_of<T: Key + Copy + Owned>(
+  groups: Map<T, Int>,
+  replies: [(T, Answer)],
+  roster: Roster<T>,
+) -> Bool {
+  not roster.is_told_open
+    and is_gathered(roster, replies)
+    and is_tally(groups, group_members(replies, roster))
+}
+
+// Each new maybe has one group, and no old item is in two, or is both in one and told in.
+proof fn groups_fit_replies<T: Key + Copy + Owned>(
+  groups: Map<T, Int>,
+  replies: [(T, Answer)],
+  roster: Roster<T>,
+) {
+  require are_groups_of(groups, replies, roster)
+  claim groups.size == roster.maybe_count
+  claim groups.values().sum() + count_ins(replies) <= count_candidates(replies)
+
+  size_is_count(groups.keys(), items_with_reply(roster.listed, :unknown), _ => true)
+}
+
+// A set that meets the old lower limit has as many maybes as `fewest_groups_left` says.
+proof fn no_set_has_fewer_maybes<T: Key + Copy + Owned>(
+  groups: Map<T, Int>,
+  replies: [(T, Answer)],
+  roster: Roster<T>,
+  at_least: Int,
+  fewest: Int,
+) {
+  spec spare = count_candidates(replies) - at_least
+
+  require are_groups_of(groups, replies, roster)
+  require fewest == 0 or always_exceed(groups.values(), groups.size - fewest + 1, spare)
+
+  claim every members: Set<T> {
+    if can_come_from(members, replies, roster, at_least) {
+      roster.in_count + fewest <= members.size
     }
+  } by {
+    groups_add_up(group_members(replies, roster), groups, members)
+    enough_groups_are_left(groups, members, spare, fewest)
+    groups_left_are_members(groups, roster, members)
+  }
+}
+
+// A maybe is needed just if its group is larger than the number of old items that can be spared.
+proof fn large_groups_are_needed<T: Key + Copy + Owned>(
+  groups: Map<T, Int>,
+  replies: [(T, Answer)],
+  roster: Roster<T>,
+  at_least: Int,
+) {
+  spec spare = count_candidates(replies) - at_least
+
+  require are_groups_of(groups, replies, roster), spare >= 0
+
+  claim every maybe: T {
+    is_needed_maybe(maybe, replies, roster, at_least) == ((groups.get(maybe) else 0) > spare)
+  } by {
+    if roster.reply(maybe) == :unknown { group_and_others_add_up(replies, roster, maybe) }
+  }
 }
 
 // The items that aren't members can be counted group by group.
@@ -137,7 +191,7 @@ proof fn group_and_others_add_up<T: Key + Copy + Owned>(
   maybe: T,
 ) {
   require roster.reply(maybe) == :unknown, not replies.has((maybe, :yes))
-  claim replies.count(((_, reply)) => reply != :no)
+  claim count_candidates(replies)
     == count_others(replies, maybe) + replies.count(
       ((item, reply)) => reply == :unknown and roster.reply(item) == :unknown and item == maybe
     )
