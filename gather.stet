@@ -195,12 +195,12 @@ fn tell_in<T: Key + Copy + Owned>(edit roster: Roster<T>, maybes: [T]) {
 // The rest of this file is the terms that those claims use.
 
 // How many old items were told in.
-spec fn count_ins<T: Key + Copy + Owned>(replies: [(T, Answer)]) -> Int {
+pub spec fn count_ins<T: Key + Copy + Owned>(replies: [(T, Answer)]) -> Int {
   replies.count(((_, reply)) => reply == :yes)
 }
 
 // How many old items aren't out.
-spec fn count_candidates<T: Key + Copy + Owned>(replies: [(T, Answer)]) -> Int {
+pub spec fn count_candidates<T: Key + Copy + Owned>(replies: [(T, Answer)]) -> Int {
   replies.count(((_, reply)) => reply != :no)
 }
 

@@ -295,7 +295,7 @@ pub fn PartialSet.union_of(sets: [PartialSet<T>]) -> PartialSet<T> {
 // Describes the set that converting each member would make, and lists the new items in the order of
 // the old ones. Replies, limits and openness come along, as far as they still hold when several old
 // items, listed or not, may convert to the same new one. An item is certain if every such set has
-// it.
+// it. What's proved of this call is in laws/conversion.stet.
 pub fn PartialSet.convert<T: Key + Copy + Owned, U: Key + Copy + Owned>(
   self,
   conversion: pure fn(T) -> U,

@@ -4,7 +4,7 @@
 part laws/answers, laws/changes, laws/operations
 part laws/conversion, laws/conversion_terms, proofs/conversion
 
-import ./gather { can_come_from, count_others, gathered_roster }
+import ./gather { can_come_from, count_candidates, count_ins, count_others, gathered_roster }
 import ./overlap {
   difference_sizes_are_reached, intersection_sizes_are_reached, union_sizes_are_reached,
 }

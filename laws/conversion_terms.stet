@@ -5,6 +5,15 @@ part of proved
 // A Map stands for the caller's conversion. Sets are finite, so some Map does whatever that could.
 fn look_up(new_items: Map<Int, Int>, item: Int) -> Int { new_items.get(item) else item }
 
+fn converted(set: PartialSet<Int>, new_items: Map<Int, Int>) -> PartialSet<Int> {
+  set.convert(item => look_up(new_items, item))
+}
+
+// Each listed item's reply, under the item that it converts to.
+spec fn new_replies(roster: Roster<Int>, new_items: Map<Int, Int>) -> [(Int, Answer)] {
+  roster.listed.map((item, reply) => (look_up(new_items, item), reply))
+}
+
 // Whether converting each member of x makes z.
 spec fn is_image(z: Set<Int>, x: Set<Int>, new_items: Map<Int, Int>) -> Bool {
   x.all(item => z.has(look_up(new_items, item)))
@@ -36,8 +45,7 @@ spec fn has_shared_replies(
 
 // How many listed items aren't out, and convert to anything but this one.
 spec fn count_listed_others(roster: Roster<Int>, new_items: Map<Int, Int>, new_item: Int) -> Int {
-  replies = roster.listed.map((item, reply) => (look_up(new_items, item), reply))
-  count_others(replies, new_item)
+  count_others(new_replies(roster, new_items), new_item)
 }
 
 // Whether those are too few for the lower limit, with no unlisted items to make up the number.

@@ -1,5 +1,19 @@
 part of proved
 
+// The roster that `convert` starts from, before any maybe is told in. No law is stated in terms of
+// this, since it calls the code that the laws check.
+fn plain_roster(roster: Roster<Int>, new_items: Map<Int, Int>) -> Roster<Int> {
+  replies = roster.listed.map((item, reply) => (look_up(new_items, item), reply))
+  gathered_roster(replies, roster.is_told_open)
+}
+
+proof fn replies_are_gathered(roster: Roster<Int>, new_items: Map<Int, Int>) {
+  spec replies = new_replies(roster, new_items)
+  claim count_ins(replies) == roster.in_count
+  claim count_candidates(replies) == roster.in_count + roster.maybe_count
+  claim has_shared_replies(plain_roster(roster, new_items), roster, new_items)
+}
+
 proof fn ins_are_gathered(before: Roster<Int>, after: Roster<Int>, new_items: Map<Int, Int>) {
   require has_shared_replies(after, before, new_items)
   claim converted_ins(before, new_items).size() == after.in_count
@@ -49,7 +63,7 @@ proof fn members_have_replies(
 ) {
   require roster.replies_allow(x), not roster.is_told_open, is_image(z, x, new_items)
 
-  spec replies = roster.listed.map((item, reply) => (look_up(new_items, item), reply))
+  spec replies = new_replies(roster, new_items)
   claim x.size <= replies.count(((item, reply)) => reply != :no and z.has(item))
 
   sources = roster.listed.entry_list()
