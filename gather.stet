@@ -166,7 +166,6 @@ fn needed_items<T: Key + Copy + Owned>(groups: Map<T, Int>, spare: Int) -> List<
   claim result.size <= max(groups.values().sum() - spare, 0)
   claim every item: T { result.has(item) == ((groups.get(item) else 0) > spare) }
 
-  proof few_groups_exceed(groups.values(), spare)
   groups.filter_map((item, size) => if size > spare { item } else { none })
 }
 

@@ -44,7 +44,6 @@ pub proof fn conversion_is_certain_of_what_must_be_in(
     or any x: SpecSet<Int> { fits(set, x) and does_without(x, set, new_items, new_item) }
 
   conversion_tells_each_reply(set, new_items)
-  conversion_lowers_the_limits(set, new_items)
   needed_items_are_not_out(set, new_items)
   if answer != :yes { can_do_without(set, new_items, new_item) }
 }

@@ -70,8 +70,6 @@ proof fn large_groups_are_needed<T: Key + Copy + Owned>(
 
   claim every maybe: T {
     is_needed_maybe(maybe, replies, roster, at_least) == ((groups.get(maybe) else 0) > spare)
-  } by {
-    if roster.reply(maybe) == :unknown { group_and_others_add_up(replies, roster, maybe) }
   }
 }
 
@@ -172,27 +170,5 @@ proof fn groups_left_are_members<T: Key + Copy + Owned>(
     members.has(item) and not items_with_reply(roster.listed, :yes).has(item)
   }
 
-  prove (items_with_reply(roster.listed, :yes) + left).all_distinct(item => item)
   pigeonhole(items_with_reply(roster.listed, :yes) + left, item => item, members.keys())
-}
-
-// Each group that's larger than `spare` still has a member after that many are left out.
-proof fn few_groups_exceed(sizes: [Int], spare: Int) {
-  require spare >= 0, every size in sizes { size >= 1 }
-  claim sizes.count(size => size > spare) <= max(sizes.sum() - spare, 0)
-
-  if sizes.size > 0 { few_groups_exceed(sizes[..sizes.size - 1], spare) }
-}
-
-// Each old item that isn't out is either in this maybe's group, or converts to another item.
-proof fn group_and_others_add_up<T: Key + Copy + Owned>(
-  replies: [(T, Answer)],
-  roster: Roster<T>,
-  maybe: T,
-) {
-  require roster.reply(maybe) == :unknown, not replies.has((maybe, :yes))
-  claim count_candidates(replies)
-    == count_others(replies, maybe) + replies.count(
-      ((item, reply)) => reply == :unknown and roster.reply(item) == :unknown and item == maybe
-    )
 }

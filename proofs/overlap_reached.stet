@@ -181,7 +181,6 @@ pub proof fn intersection_sizes_are_reached(
   }
 
   Overlap { left: a, right: b, .. } = overlap
-  certain_counts_add_up(overlap, left, right)
   low = overlap.follow(left, right, overlap.apart(a.fewest_picks, b.fewest_picks))
   high = overlap.follow(left, right, overlap.together(a.most_picks, b.most_picks))
 
