@@ -63,6 +63,8 @@ internal fn gather_closed<T: Key + Copy + Owned>(
 
   var roster = gathered_roster(replies, is_told_open: false)
   groups = tally(group_members(replies, roster))
+
+  // How many of the old items that aren't out can stay away.
   spare = replies.count(((_, reply)) => reply != :no) - old_limits.at_least
   fewest_maybes = fewest_groups_left(groups.values(), spare)
   proof certain_items_gather(replies, roster)

@@ -10,7 +10,7 @@ must only panic explicitly
 part proofs/partset
 
 import ./answer as answers
-import ./gather { gather_closed, gather_open }
+import ./gather { count_ins, gather_closed, gather_open }
 import ./limits as size_limits
 import ./overlap {
   Overlap, difference_is_settled, intersection_is_settled, settled_sides_have_choices,
@@ -301,7 +301,7 @@ pub fn PartialSet.convert<T: Key + Copy + Owned, U: Key + Copy + Owned>(
   conversion: pure fn(T) -> U,
 ) -> PartialSet<U> {
   replies = @roster.listed.map((item, reply) => (conversion(item), reply))
-  prove replies.count(((_, reply)) => reply == :yes) == @roster.in_count
+  prove count_ins(replies) == @roster.in_count
   var gathered = if @is_told_open() {
     gather_open(replies, @limits)
   } else {
