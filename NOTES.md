@@ -21,7 +21,7 @@ These are the ones that neither SPEC.md nor README.md gives.
 - Every set is finite, even an open one with no upper limit.
 - An item that's repeated counts once. One that's certain or excluded stays so if it's also given as possible.
 - An item keeps the place where it was first listed, whatever its reply or answer becomes. `new` lists the certain items, then the excluded, and then the possible. An operation or a merge lists the left side's items first. A fact or a change lists an unlisted item last, even if its reply is the one that it had.
-- When the union of a list halves it, the second half gets any odd set.
+- The union of a list is the union of its first half with its second, which gets any odd set. No sets give the empty set, and one gives its union with the empty set.
 - A conversion works out its limits before it tells in the items that must be in, and that doesn't alter them.
 - Reopening is never refused, and does nothing to a set that's told open.
 - `:no_size_fits` gives the highest lower limit and the lowest upper one, counting those that the members imply. If an item is disputed too, `:in_and_out` is reported instead.
